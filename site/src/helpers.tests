@@ -1,0 +1,10 @@
+import ./geometry { Heading, Point }
+import ./walker { Aim, Pace, Walker }
+
+pub fn walker_at(x: Int, y: Int, heading: Heading, pace: Pace = :walk) -> Walker {
+  Walker { position: Point { x, y }, aim: Aim { heading, pace } }
+}
+
+pub fn bystander_at(x: Int, y: Int) -> Walker {
+  Walker { ..walker_at(x, y, 0), status: :stopped(:edge) }
+}
