@@ -1,0 +1,109 @@
+// The crossing at one instant, and how it moves on by a tick. First everyone looks and sidesteps at
+// once, and then everyone takes a stride, in order of number.
+import ./courtesy { Side, Threat }
+import ./geometry { Point }
+import ./street { Shop, Street, is_in_square }
+import ./walker { Aim, Status, Walker }
+
+// The walker numbered `who` saw a collision coming, and turned to this side.
+pub data Sidestep { who: Size, threat: Threat, side: Side }
+
+pub data Start { position: Point, aim: Aim }
+
+pub type Scene { pub readonly walkers: List<Walker> }
+  // No door ever lets in two walkers.
+  claim every a in 0..@walkers.size {
+    every b in 0..@walkers.size {
+      if a != b and @walkers[a].is_inside() { @walkers[a].status != @walkers[b].status }
+    }
+  }
+
+pub fn Scene.new(starts: [Start]) -> Scene {
+  claim result.walkers == starts.map(start => Walker { position: start.position, aim: start.aim })
+
+  Scene { walkers: starts.map(start => Walker { position: start.position, aim: start.aim }) }
+}
+
+pub fn Scene.occupant(self, shop: Shop) -> Size? {
+  @walkers.find_where(walker => walker.status == :inside(shop))
+}
+
+// What the walker numbered `who` does about the collisions that they can see from here.
+pub fn Scene.sidestep_of(self, who: Size) -> Sidestep? {
+  require who < @walkers.size
+  claim result?.threat == courtesy.earliest_threat(@walkers, who)
+
+  threat = try courtesy.earliest_threat(@walkers, who)
+  Sidestep { who, threat, side: courtesy.side_to_step(@walkers[who], @walkers[threat.other]) }
+}
+
+fn Scene.aim_after_looking(self, who: Size) -> Aim {
+  require who < @walkers.size
+
+  aim = @walkers[who].aim
+  sidestep = @sidestep_of(who) else return aim
+  Aim { ..aim, heading: geometry.turned(aim.heading, sidestep.side.degrees) }
+}
+
+// Whether `after` is a fair way for the walker numbered `who` to be, one tick after `scene`.
+pub spec fn follows(scene: Scene, who: Size, after: Walker) -> Bool {
+  before = scene.walkers[who]
+  turn = (after.aim.heading - before.aim.heading).floor_mod(360)
+  sees_collision = courtesy.earliest_threat(scene.walkers, who) is not none
+
+  // A path bends by 30 degrees when a collision is coming, and never otherwise.
+  (if sees_collision { turn == 30 or turn == 330 } else { turn == 0 })
+    and after.aim.pace == before.aim.pace
+    // Whoever is still walking has gone one stride along the new heading. Nobody else has moved.
+    and after.position
+      == (if after.is_walking() {
+        before.position.plus(after.aim.velocity())
+      } else {
+        before.position
+      })
+    // Whoever has stopped or gone in stays that way.
+    and (before.is_walking() or after == before)
+}
+
+pub fn Scene.next(self, street: Street) -> Scene {
+  claim result.walkers.size == @walkers.size
+  claim every who in 0..@walkers.size { follows(self, who, result.walkers[who]) }
+
+  var next = self
+  for who in 0..@walkers.size {
+    if @walkers[who].is_walking() { next.stride(who, @aim_after_looking(who), street) }
+  }
+
+  next
+}
+
+fn Scene.stride(edit self, who: Size, aim: Aim, street: Street) {
+  require who < @walkers.size
+
+  position = @walkers[who].position
+  ahead = position.plus(aim.velocity())
+  status = @status_on_reaching(ahead, street)
+  @walkers[who] = Walker {
+    position: if status is :walking { ahead } else { position },
+    aim,
+    status,
+  }
+}
+
+fn Scene.status_on_reaching(self, point: Point, street: Street) -> Status {
+  // A door turns someone away only if it has let someone else in.
+  claim if street.door_at(point) is some(shop) {
+    is_taken = any other in @walkers { other.status == :inside(shop) }
+    result == (if is_taken { Status.stopped(:taken_door(shop)) } else { Status.inside(shop) })
+  }
+
+  // Nobody walks through a planter, or out of the square.
+  claim if result is :walking { not street.is_planted(point) and is_in_square(point) }
+
+  if street.door_at(point) is some(shop) {
+    return if @occupant(shop) is none { :inside(shop) } else { :stopped(:taken_door(shop)) }
+  }
+
+  if street.is_planted(point) { return :stopped(:planter) }
+  if is_in_square(point) { :walking } else { :stopped(:edge) }
+}

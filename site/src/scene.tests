@@ -1,0 +1,54 @@
+import ./geometry { Heading }
+import ./street { Planter }
+import ./walker { Pace }
+
+fn start(x: Int, y: Int, heading: Heading, pace: Pace = :walk) -> Start {
+  Start { position: Point { x, y }, aim: Aim { heading, pace } }
+}
+
+fn walkers_after(ticks: Int, starts: [Start], street: Street = Street {}) -> List<Walker> {
+  var scene = Scene(starts)
+  for _ in 0..ticks { scene = scene.next(street) }
+
+  scene.walkers
+}
+
+test "someone alone walks straight, and stops at the edge of the square" {
+  expect walkers_after(10, [start(0, 0, 90)])[0].position == Point { x: 1500, y: 0 }
+
+  last = walkers_after(100, [start(0, 0, 90)])[0]
+  expect last.position == Point { x: 9600, y: 0 } and last.status == :stopped(:edge)
+}
+
+test "two who meet head on both step right, and keep their new headings" {
+  starts = [start(0, 2500, 0), start(0, -2500, 180)]
+  expect walkers_after(4, starts).map(walker => walker.aim.heading) == [0, 180]
+  expect walkers_after(5, starts).map(walker => walker.aim.heading) == [30, 210]
+  expect walkers_after(50, starts).map(walker => walker.aim.heading) == [30, 210]
+}
+
+test "a planter stops a walker, and doesn't bend their path" {
+  street = Street { planters: [Planter { center: Point { x: 3000, y: 0 }, radius: 700 }] }
+  last = walkers_after(40, [start(0, 0, 90)], street: street)[0]
+  expect last.position == Point { x: 1950, y: 0 }
+  expect last.status == :stopped(:planter) and last.aim.heading == 90
+}
+
+test "a door lets in the first to come, and turns the next away" {
+  starts = [start(-7200, -3000, 0), start(-7200, -7000, 0)]
+  walkers = walkers_after(60, starts, street: Street { open_shops: [:bakery] })
+  expect walkers[0].status == :stopped(:taken_door(:bakery))
+  expect walkers[1].status == :inside(:bakery)
+}
+
+test "of two who reach a door on the same tick, the lower number goes in" {
+  east = each(-550, 550)
+  starts = [start(-7200 + east, -8000, 0), start(-7200 - east, -8000, 0)]
+  walkers = walkers_after(8, starts, street: Street { open_shops: [:bakery] })
+  expect walkers[0].status == :inside(:bakery)
+  expect walkers[1].status == :stopped(:taken_door(:bakery))
+}
+
+test "a shop that's closed lets nobody in" {
+  expect walkers_after(40, [start(-7200, -7000, 0)])[0].status == :stopped(:edge)
+}
