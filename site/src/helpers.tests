@@ -1,4 +1,5 @@
 import ./geometry { Heading, Point }
+import ./scene { Start }
 import ./walker { Aim, Pace, Walker }
 
 pub fn walker_at(x: Int, y: Int, heading: Heading, pace: Pace = :walk) -> Walker {
@@ -7,4 +8,8 @@ pub fn walker_at(x: Int, y: Int, heading: Heading, pace: Pace = :walk) -> Walker
 
 pub fn bystander_at(x: Int, y: Int) -> Walker {
   Walker { ..walker_at(x, y, 0), status: :stopped(:edge) }
+}
+
+pub fn start(x: Int, y: Int, heading: Heading, pace: Pace = :walk) -> Start {
+  Start { position: Point { x, y }, aim: Aim { heading, pace } }
 }

@@ -1,10 +1,5 @@
-import ./geometry { Heading }
+import ./helpers { start }
 import ./street { Planter }
-import ./walker { Pace }
-
-fn start(x: Int, y: Int, heading: Heading, pace: Pace = :walk) -> Start {
-  Start { position: Point { x, y }, aim: Aim { heading, pace } }
-}
 
 fn walkers_after(ticks: Int, starts: [Start], street: Street = Street {}) -> List<Walker> {
   var scene = Scene(starts)

@@ -1,0 +1,78 @@
+// One whole green light, worked out in advance so that the page can replay any moment of it.
+import ./scene { Scene, Sidestep, Start, follows }
+import ./street { Street, is_in_road }
+import ./walker { Walker }
+
+// A sidestep, and the tick at which it was taken.
+pub data Event { tick: Size, sidestep: Sidestep }
+
+// There's a scene for the start, and one more for each tick of the light.
+pub type Run { pub readonly scenes: List<Scene> }
+  claim @scenes.size > 0
+  claim every scene in @scenes { scene.walkers.size == @scenes[0].walkers.size }
+  // Every walker keeps to the rules at every tick.
+  claim every tick in 1..@scenes.size {
+    every who in 0..@scenes[0].walkers.size {
+      follows(@scenes[tick - 1], who, @scenes[tick].walkers[who])
+    }
+  }
+
+pub fn Run.new(street: Street, starts: [Start], green_ticks: Size) -> Run {
+  claim result.scenes.size == green_ticks + 1
+  claim result.scenes[0] == Scene(starts)
+
+  var scenes: List<Scene> = [Scene(starts)]
+  for tick in 0..green_ticks { scenes.push(scenes[tick].next(street)) }
+
+  Run { scenes }
+}
+
+pub fn Run.last_tick(self) -> Size { @scenes.size - 1 }
+
+// Everyone as they are when the light changes.
+pub fn Run.finish(self) -> [Walker] { @scenes[@last_tick()].walkers }
+
+// The tick at which a walker stopped or went in, or the last one if they never did.
+pub fn Run.halt_of(self, who: Size) -> Size {
+  @scenes.find_where(scene => not scene.walkers[who].is_walking()) else @last_tick()
+}
+
+// Who gave way to whom, in order of time and then of number.
+pub fn Run.events(self) -> List<Event> {
+  // Nothing is made up.
+  claim every event in result {
+    event.tick < @last_tick()
+      and event.sidestep.who < @finish().size
+      and @scenes[event.tick].sidestep_of(event.sidestep.who) == some(event.sidestep)
+  }
+
+  // Nothing is left out.
+  claim every tick in 0..@last_tick() {
+    every who in 0..@finish().size {
+      if @scenes[tick].sidestep_of(who) is some(sidestep) { result.has(Event { tick, sidestep }) }
+    }
+  }
+
+  var events = List<Event>()
+  for tick in 0..@last_tick() {
+    for who in 0..@finish().size {
+      if @scenes[tick].sidestep_of(who) is some(sidestep) { events.push(Event { tick, sidestep }) }
+    }
+  }
+
+  events
+}
+
+// The numbers of all who are in the road when the light changes, in order.
+pub fn Run.stranded(self) -> List<Size> {
+  claim every who in 0..@finish().size { result.has(who) == is_in_road(@finish()[who].position) }
+  claim every who in result { who < @finish().size }
+  claim every at in 1..result.size { result[at - 1] < result[at] }
+
+  var stranded = List<Size>()
+  for who, walker in @finish() {
+    if is_in_road(walker.position) { stranded.push(who) }
+  }
+
+  stranded
+}
