@@ -5,14 +5,14 @@ import ./geometry { Point }
 import ./walker { Walker }
 
 // Two people whose middles come nearer than this have had a near collision.
-pub const personal_space = 1000
+pub const personal_space = 1300
 
 // Nobody looks further ahead than this many ticks.
 pub const foresight = 10
 
 pub table Side | degrees: Int {
-  left         | -30
-  right        | 30
+  left         | -45
+  right        | 45
 }
 
 // A predicted collision with the walker numbered `other`, this many ticks from now.

@@ -9,18 +9,18 @@ test "the replay says who gave way to whom, and when" {
   run = Run(Street {}, [start(0, 2500, 0), start(0, -2500, 180), start(8000, 8000, 0)], 30)
   expect run.events() == [
     Event {
-      tick: 4,
+      tick: 3,
       sidestep: Sidestep { who: 0, threat: Threat { other: 1, ticks: 10 }, side: :right },
     },
     Event {
-      tick: 4,
+      tick: 3,
       sidestep: Sidestep { who: 1, threat: Threat { other: 0, ticks: 10 }, side: :right },
     },
   ]
 }
 
 test "giving way needn't be mutual" {
-  // The first would meet the second in 7 ticks, but the second would meet the third in 4.
+  // The first would meet the second in 6 ticks, but the second would meet the third in 3.
   starts = [start(-600, 3000, 0), start(0, 300, 180), start(700, 2100, 0)]
   firsts = Run(Street {}, starts, 1).events()
   expect firsts.map(event => (event.sidestep.who, event.sidestep.threat.other))
@@ -37,7 +37,7 @@ test "someone is stranded until the very tick at which they reach the curb" {
 test "someone who has stopped in the road is stranded, and someone on the pavement isn't" {
   run = Run(Street {}, [start(8000, 8000, 90), start(0, 8000, 180)], 50)
   expect run.stranded() == [1]
-  expect run.halt_of(1) == 12
+  expect run.halt_of(1) == 11
 }
 
 test "an empty crossing has nothing to report" {
@@ -50,7 +50,8 @@ type Meters = Int where -9 <= it <= 9
 test "in any crowd, nobody ends up in a planter, outside the square, or both indoors and stranded" (
   people: List<(Meters, Meters, Heading, Pace)>,
 ) {
-  planter = Planter { center: Point { x: 5500, y: 5500 }, radius: 400 }
+  // The planter fits between the whole meters at which people start.
+  planter = Planter { center: Point { x: 5500, y: 5500 }, radius: 300 }
   street = Street { open_shops: Shop.all, planters: [planter] }
   starts = people[..min(people.size, 12)].map(
     ((x, y, heading, pace)) => start(x * 1000, y * 1000, heading, pace: pace)

@@ -51,8 +51,8 @@ pub spec fn follows(scene: Scene, who: Size, after: Walker) -> Bool {
   turn = (after.aim.heading - before.aim.heading).floor_mod(360)
   sees_collision = courtesy.earliest_threat(scene.walkers, who) is not none
 
-  // A path bends by 30 degrees when a collision is coming, and never otherwise.
-  (if sees_collision { turn == 30 or turn == 330 } else { turn == 0 })
+  // A path bends by 45 degrees when a collision is coming, and never otherwise.
+  (if sees_collision { turn == 45 or turn == 315 } else { turn == 0 })
     and after.aim.pace == before.aim.pace
     // Whoever is still walking has gone one stride along the new heading. Nobody else has moved.
     and after.position

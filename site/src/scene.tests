@@ -17,15 +17,15 @@ test "someone alone walks straight, and stops at the edge of the square" {
 
 test "two who meet head on both step right, and keep their new headings" {
   starts = [start(0, 2500, 0), start(0, -2500, 180)]
-  expect walkers_after(4, starts).map(walker => walker.aim.heading) == [0, 180]
-  expect walkers_after(5, starts).map(walker => walker.aim.heading) == [30, 210]
-  expect walkers_after(50, starts).map(walker => walker.aim.heading) == [30, 210]
+  expect walkers_after(3, starts).map(walker => walker.aim.heading) == [0, 180]
+  expect walkers_after(4, starts).map(walker => walker.aim.heading) == [45, 225]
+  expect walkers_after(50, starts).map(walker => walker.aim.heading) == [45, 225]
 }
 
 test "a planter stops a walker, and doesn't bend their path" {
   street = Street { planters: [Planter { center: Point { x: 3000, y: 0 }, radius: 700 }] }
   last = walkers_after(40, [start(0, 0, 90)], street: street)[0]
-  expect last.position == Point { x: 1950, y: 0 }
+  expect last.position == Point { x: 1800, y: 0 }
   expect last.status == :stopped(:planter) and last.aim.heading == 90
 }
 
@@ -37,7 +37,7 @@ test "a door lets in the first to come, and turns the next away" {
 }
 
 test "of two who reach a door on the same tick, the lower number goes in" {
-  east = each(-550, 550)
+  east = each(-700, 700)
   starts = [start(-7200 + east, -8000, 0), start(-7200 - east, -8000, 0)]
   walkers = walkers_after(8, starts, street: Street { open_shops: [:bakery] })
   expect walkers[0].status == :inside(:bakery)

@@ -7,10 +7,10 @@ pub const half_road = 4000
 pub const curb_radius = 2000
 
 // Whoever steps this near to an open shop's door has reached it.
-pub const mat_radius = 1000
+pub const mat_radius = 1200
 
 // A walker's middle stays this far from a planter's rim.
-pub const body_radius = 300
+pub const body_radius = 400
 
 // A shop's door is at (x, y), and `facing` is the way that someone looks as they go in.
 pub table Shop | title: Str    | x: Int  | y: Int  | facing: Heading {

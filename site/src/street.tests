@@ -13,13 +13,13 @@ test "the road is the same at all four corners" {
 
 test "only an open shop's door can be reached" {
   street = Street { open_shops: [:bakery] }
-  expect street.door_at(Point { x: -7200, y: -9001 }) == some(Shop.bakery)
-  expect street.door_at(Point { x: -7200, y: -9000 }) is none
+  expect street.door_at(Point { x: -7200, y: -8801 }) == some(Shop.bakery)
+  expect street.door_at(Point { x: -7200, y: -8800 }) is none
   expect street.door_at(Shop.books.door()) is none
 }
 
 test "a planter keeps a body's width clear" {
   street = Street { planters: [Planter { center: Point { x: 6000, y: 6000 }, radius: 700 }] }
-  expect street.is_planted(Point { x: 6999, y: 6000 })
-  expect not street.is_planted(Point { x: 7000, y: 6000 })
+  expect street.is_planted(Point { x: 7099, y: 6000 })
+  expect not street.is_planted(Point { x: 7100, y: 6000 })
 }
