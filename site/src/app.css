@@ -34,6 +34,7 @@ main {
   min-height: var(--board-size);
 }
 .stage { grid-area: stage }
+.panel { display: flex; flex-direction: column; grid-area: panel; gap: 0.75rem }
 .brief { grid-area: brief }
 .brief h2 { margin: 0; font-size: 1.6rem; line-height: 1.2 }
 .brief small {

@@ -1,6 +1,7 @@
 // The page's frame: the title, the choice of puzzle, the board and the panel beside it.
 import ./board { Board }
 import ./game
+import ./planner { Planner }
 import ./puzzles
 
 view Page() {
@@ -15,6 +16,7 @@ view Page() {
         <p>{game.puzzle.advice}</p>
       </section>
       <div class="stage"><Board/></div>
+      <section class="panel" key={game.puzzle_index}><Planner/></section>
     </main>
   </div>
 }

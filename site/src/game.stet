@@ -1,10 +1,20 @@
 // Which puzzle is open, and the player's plan for it.
 import ./cast { Person }
+import ./geometry { Heading, Point }
 import ./puzzle { Plan }
 import ./puzzles
+import ./walker { Pace }
+
+// A press this near to a walker, or to the tip of their arrow, takes hold of them.
+const grip_radius = 1100
 
 pub var puzzle_index: Size = 0
 pub var plan: Plan = puzzles.all[0].opening_plan()
+pub var selected: Size = 0
+
+// While a pointer is aiming, this has its id and the plan as it was before.
+data Drag { pointer: Int, before: Plan }
+var drag: Drag? = none
 
 pub live puzzle = puzzles.all[@puzzle_index]
 pub live run = @puzzle.run(@plan)
@@ -12,6 +22,67 @@ pub live run = @puzzle.run(@plan)
 pub fn person(who: Size) -> Person { cast.person(who, @puzzle.party.size) }
 
 pub fn open(index: Size) {
+  @drag = none
+  @selected = 0
   @puzzle_index = index
   @plan = puzzles.all[index].opening_plan()
+}
+
+pub fn select(who: Size) {
+  end_drag()
+  @selected = who
+}
+
+pub fn set_heading(who: Size, heading: Heading) {
+  select(who)
+  @plan[who].heading = heading
+}
+
+pub fn turn(who: Size, degrees: Int) {
+  set_heading(who, geometry.turned(@plan[who].heading, degrees))
+}
+
+pub fn set_pace(who: Size, pace: Pace) {
+  select(who)
+  @plan[who].pace = pace
+}
+
+// A walker's arrow reaches as far as they go in two seconds.
+pub fn arrow_tip(who: Size) -> Point {
+  aim = @plan[who]
+  @puzzle.party[who].position.plus(
+    geometry.along(aim.heading, aim.pace.stride * 2 * walker.ticks_per_second)
+  )
+}
+
+fn reach(who: Size, point: Point) -> Int {
+  min(point.minus(@puzzle.party[who].position).length(), point.minus(arrow_tip(who)).length())
+}
+
+// A press on a walker picks them, and a press anywhere else aims the one who's picked.
+pub fn start_drag(pointer: Int, point: Point) {
+  if @drag is not none { return }
+
+  @drag = Drag { pointer, before: @plan }
+  nearest = List.filled_by(@plan.size, who => who).min_by(who => reach(who, point))
+  if nearest is some(who) and reach(who, point) < grip_radius {
+    @selected = who
+  } else {
+    move_drag(point)
+  }
+}
+
+pub fn is_dragging(pointer: Int) -> Bool { @drag?.pointer == some(pointer) }
+
+pub fn move_drag(point: Point) {
+  origin = @puzzle.party[@selected].position
+  if point.is_within(grip_radius, origin) { return }
+
+  @plan[@selected].heading = point.minus(origin).heading()
+}
+
+pub fn end_drag() { @drag = none }
+
+pub fn cancel_drag() {
+  if @drag.take() is some(drag) { @plan = drag.before }
 }

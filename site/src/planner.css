@@ -1,0 +1,23 @@
+.party { display: grid; gap: 0.5rem; margin: 0; padding: 0; list-style: none }
+
+.party li {
+  display: grid;
+  grid-template-columns: 1fr auto;
+  align-items: center;
+  gap: 0.3rem;
+  margin: 0;
+  padding: 0.45rem 0.75rem 0.55rem;
+  border: 1px solid var(--border);
+  border-radius: var(--radius);
+  background: var(--card);
+}
+.party .selected { border-color: var(--tint); box-shadow: 0 0 0 1.5px var(--tint) }
+.name { font-size: 1.1rem; text-align: start }
+
+.heading { display: flex; align-items: center; gap: 0.15rem }
+.heading input { width: 3.4rem; font-variant-numeric: tabular-nums; text-align: center }
+
+.segmented { display: flex; grid-column: 1 / -1; width: auto }
+.segmented button { flex: 1 }
+
+.tip { margin: 0; color: var(--muted-foreground); font-size: 0.8125rem; text-align: center }

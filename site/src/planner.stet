@@ -1,0 +1,58 @@
+// The panel in which the player sets each walker's heading and pace.
+import icons { Icon }
+import ./badge { Badge }
+import ./game
+import ./walker { Aim, Pace }
+
+pub view Planner() {
+  <ul class="party">
+    for who, aim in game.plan key who { <Controls who={who} aim={aim}/> }
+  </ul>
+  <p class="tip">
+    if game.plan.size > 1 {
+      "Pick a walker, then drag on the street to aim them."
+    } else {
+      "Drag on the street to aim."
+    }
+  </p>
+}
+
+view Controls(who: Size, aim: Aim) {
+  person = game.person(who)
+
+  <li class={person.tint()} class.selected={who == game.selected} on.pointerdown={game.select(who)}>
+    <button class="plain name" aria-pressed={who == game.selected} on.click={game.select(who)}>
+      <Badge person={person}/>
+    </button>
+    <HeadingField who={who} name={person.name} heading={aim.heading}/>
+    <div class="segmented" role="group" aria-label="{person.name}'s pace">
+      for pace in Pace.all {
+        <button
+          aria-label="{pace.label}, {person.name}"
+          aria-pressed={pace == aim.pace}
+          on.click={game.set_pace(who, pace)}
+        >
+          {pace.label}
+        </button>
+      }
+    </div>
+  </li>
+}
+
+view HeadingField(who: Size, name: Str, heading: Int) {
+  <div class="heading">
+    <button class="ghost icon" aria-label="Turn {name} left" on.click={game.turn(who, -1)}>
+      <Icon name={icons.rotate_ccw}/>
+    </button>
+    <input
+      inputmode="numeric"
+      aria-label="{name}'s heading, in degrees from north"
+      value={heading}
+      on.change={game.set_heading(who, value.floor_mod(360))}
+    />
+    <span aria-hidden="true">"°"</span>
+    <button class="ghost icon" aria-label="Turn {name} right" on.click={game.turn(who, 1)}>
+      <Icon name={icons.rotate_cw}/>
+    </button>
+  </div>
+}
