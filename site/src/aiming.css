@@ -1,4 +1,4 @@
-path { fill: none; stroke-linecap: round; stroke-linejoin: round }
+path, polyline { fill: none; stroke-linecap: round; stroke-linejoin: round }
 
 .halo { fill: none }
 .selected .halo { fill: var(--tint); fill-opacity: 0.28; stroke: var(--tint); stroke-width: 70 }
@@ -7,3 +7,18 @@ path { fill: none; stroke-linecap: round; stroke-linejoin: round }
 .grip { cursor: grab }
 .grip circle { fill: var(--tint); stroke: var(--ink); stroke-width: 60 }
 .grip path { stroke: var(--ink); stroke-width: 100 }
+
+.crowd-route { stroke: #a3abba; stroke-width: 35 }
+.crowd-route .dots { stroke-width: 150 }
+.crowd-route path { stroke: #6b7384; stroke-width: 110 }
+
+.outlook:not(.selected) { opacity: 0.7 }
+.edging, .forecast { stroke-dasharray: 260 300 }
+.edging { stroke: var(--ink); stroke-width: 210 }
+.forecast { stroke: var(--tint); stroke-width: 140 }
+.dead-end { stroke: var(--tint); stroke-width: 170 }
+.onward { fill: var(--tint); stroke: var(--ink); stroke-width: 50 }
+
+.meeting { opacity: 0.65 }
+.meeting > path { stroke: var(--cream); stroke-width: 60 }
+.meeting > circle { fill: var(--ink); stroke: var(--tint); stroke-width: 110 }

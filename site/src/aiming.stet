@@ -1,12 +1,75 @@
 // What's drawn on the street while the player makes a plan.
 import ./figure { Figure }
+import ./forecast { Forecast }
 import ./game
+import ./route
+import ./run { Event }
+import ./walker { ticks_per_second }
 
 pub view Layer() {
+  for who in 0..game.puzzle.crowd.size { <CrowdRoute who={who}/> }
+  for who, forecast in game.forecasts key who { <Outlook who={who} forecast={forecast}/> }
   for who, _ in game.plan key who { <Arrow who={who}/> }
-  for who, walker in game.run.scenes[0].walkers key who {
-    <Figure person={game.person(who)} at={walker.position} heading={walker.aim.heading}/>
-  }
+  <g class="people">
+    for who, walker in game.run.scenes[0].walkers key who {
+      <Figure person={game.person(who)} at={walker.position} heading={walker.aim.heading}/>
+    }
+  </g>
+}
+
+// The dots are a second apart, so they show the stranger's pace too.
+view CrowdRoute(who: Size) {
+  run = game.crowd_alone
+  start = game.puzzle.crowd[who]
+  points = route.polyline(route.corners(run, who, run.last_tick()))
+
+  <g class="crowd-route">
+    <polyline points={points}/>
+    <polyline
+      class="dots"
+      points={points}
+      stroke-dasharray="0 {start.aim.pace.stride * ticks_per_second}"
+    />
+    <path
+      d="M -220 -780 l 220 -260 l 220 260"
+      transform="translate({start.position.x} {start.position.y}) rotate({start.aim.heading})"
+    />
+  </g>
+}
+
+view Outlook(who: Size, forecast: Forecast) {
+  points = route.polyline(forecast.path)
+  end = forecast.path[forecast.path.size - 1]
+
+  <g class="outlook {game.person(who).tint()}" class.selected={who == game.selected}>
+    if forecast.meeting is some(event) { <Meeting event={event}/> }
+    <polyline class="edging" points={points}/>
+    <polyline class="forecast" points={points}/>
+    <g transform="translate({end.x} {end.y})">
+      if forecast.status is :stopped(_) {
+        <path class="dead-end" d="M -220 -220 l 440 440 m 0 -440 l -440 440"/>
+      } else {
+        <path
+          class="onward"
+          d="M 0 -380 l 300 560 h -600 Z"
+          transform="rotate({forecast.heading})"
+        />
+      }
+    </g>
+  </g>
+}
+
+// The other person is shown faintly, where they'll be when the walker gives way to them.
+view Meeting(event: Event) {
+  other = event.sidestep.threat.other
+  mine = game.run.walker(event.tick, event.sidestep.who)
+  theirs = game.run.walker(event.tick, other)
+
+  <g class="meeting">
+    <path d="M {mine.position.x} {mine.position.y} L {theirs.position.x} {theirs.position.y}"/>
+    <circle cx={mine.position.x} cy={mine.position.y} r="330"/>
+    <Figure person={game.person(other)} at={theirs.position} heading={theirs.aim.heading}/>
+  </g>
 }
 
 view Arrow(who: Size) {

@@ -5,7 +5,6 @@ import ./geometry { Point }
 // `swing` is how far the left foot is ahead of the body, and the right foot behind it.
 pub view Figure(person: Person, at: Point, heading: Int, swing: Int = 0) {
   <g
-    id="walker-{person.number}"
     class="figure {person.tint()} coat-{person.number % 5}"
     class.party={person.is_in_party}
     transform="translate({at.x} {at.y})"

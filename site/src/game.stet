@@ -1,8 +1,10 @@
 // Which puzzle is open, and the player's plan for it.
 import ./cast { Person }
+import ./forecast
 import ./geometry { Heading, Point }
 import ./puzzle { Plan }
 import ./puzzles
+import ./run { Run }
 import ./walker { Pace }
 
 // A press this near to a walker, or to the tip of their arrow, takes hold of them.
@@ -18,6 +20,11 @@ var drag: Drag? = none
 
 pub live puzzle = puzzles.all[@puzzle_index]
 pub live run = @puzzle.run(@plan)
+pub live events = @run.events()
+pub live forecasts = List.filled_by(@plan.size, who => forecast.of(@run, @events, who))
+
+// How the crowd would cross if the player's walkers weren't there.
+pub live crowd_alone = Run(@puzzle.street, @puzzle.crowd, @puzzle.green_ticks)
 
 pub fn person(who: Size) -> Person { cast.person(who, @puzzle.party.size) }
 

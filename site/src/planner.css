@@ -20,4 +20,5 @@
 .segmented { display: flex; grid-column: 1 / -1; width: auto }
 .segmented button { flex: 1 }
 
+.outlook { grid-column: 1 / -1; margin: 0; color: var(--muted-foreground); font-size: 0.8125rem }
 .tip { margin: 0; color: var(--muted-foreground); font-size: 0.8125rem; text-align: center }

@@ -1,6 +1,8 @@
 // The panel in which the player sets each walker's heading and pace.
 import icons { Icon }
+import ./wording
 import ./badge { Badge }
+import ./forecast { Forecast }
 import ./game
 import ./walker { Aim, Pace }
 
@@ -36,7 +38,21 @@ view Controls(who: Size, aim: Aim) {
         </button>
       }
     </div>
+    <p class="outlook">{outlook(game.forecasts[who])}</p>
   </li>
+}
+
+fn outlook(forecast: Forecast) -> Text {
+  if forecast.meeting is some(event) {
+    other = game.person(event.sidestep.threat.other)
+    return "Will step {event.sidestep.side.name} for {other.name} ({other.number}) at {wording.seconds(event.tick)}."
+  }
+
+  match forecast.status {
+    :stopped(:planter) => "Will meet nobody, and stop at a planter."
+    :walking => "Will meet nobody before the light changes."
+    else => "Will meet nobody, and go straight on."
+  }
 }
 
 view HeadingField(who: Size, name: Str, heading: Int) {

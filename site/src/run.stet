@@ -29,6 +29,8 @@ pub fn Run.new(street: Street, starts: [Start], green_ticks: Size) -> Run {
 
 pub fn Run.last_tick(self) -> Size { @scenes.size - 1 }
 
+pub fn Run.walker(self, tick: Size, who: Size) -> read Walker { @scenes[tick].walkers[who] }
+
 // Everyone as they are when the light changes.
 pub fn Run.finish(self) -> [Walker] { @scenes[@last_tick()].walkers }
 

@@ -1,0 +1,6 @@
+// Figures and outcomes, in words.
+import ./walker { ticks_per_second }
+
+pub fn seconds(ticks: Int) -> Text { "{(F64(ticks) / F64(ticks_per_second)).to_fixed(1)} s" }
+
+expect seconds(0) == "0.0 s" and seconds(107) == "10.7 s"
