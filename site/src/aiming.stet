@@ -8,6 +8,9 @@ import ./walker { ticks_per_second }
 
 pub view Layer() {
   for who in 0..game.puzzle.crowd.size { <CrowdRoute who={who}/> }
+  for who, trail in game.last_trails key who {
+    <polyline class="last-trail {game.person(who).tint()}" points={route.polyline(trail)}/>
+  }
   for who, forecast in game.forecasts key who { <Outlook who={who} forecast={forecast}/> }
   for who, _ in game.plan key who { <Arrow who={who}/> }
   <g class="people">

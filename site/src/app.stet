@@ -1,7 +1,8 @@
 // The page's frame: the title, the choice of puzzle, the board and the panel beside it.
+import widgets/tooltips
 import ./board { Board }
 import ./game
-import ./planner { Planner }
+import ./panel { Panel }
 import ./puzzles
 
 view Page() {
@@ -16,8 +17,9 @@ view Page() {
         <p>{game.puzzle.advice}</p>
       </section>
       <div class="stage"><Board/></div>
-      <section class="panel" key={game.puzzle_index}><Planner/></section>
+      <section class="panel" key={game.puzzle_index}><Panel/></section>
     </main>
+    <tooltips.Tooltips/>
   </div>
 }
 

@@ -4,7 +4,7 @@ svg {
   height: auto;
   border-radius: 16px;
   box-shadow: 0 10px 30px -12px rgb(40 30 10 / 0.5);
-  cursor: crosshair;
-  touch-action: none;
   user-select: none;
 }
+
+.aiming { cursor: crosshair; touch-action: none }

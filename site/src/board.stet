@@ -2,7 +2,10 @@
 import ./aiming
 import ./game
 import ./geometry { Point }
+import ./playback
+import ./replay
 import ./scenery { half_view }
+import ./signal { Signal }
 import ./street { Shop }
 
 // The event counts pixels from the board's corner, and the board may be drawn at any size.
@@ -17,6 +20,7 @@ fn place_of(event: PointerEvent) -> Point {
 pub view Board() {
   <svg
     id="board"
+    class.aiming={not game.is_released}
     viewBox="{-half_view} {-half_view} {2 * half_view} {2 * half_view}"
     role="img"
     aria-label="The crossing, seen from above"
@@ -30,6 +34,12 @@ pub view Board() {
       <scenery.ShopFront shop={shop} is_open={game.puzzle.street.open_shops.has(shop)}/>
     }
     for at, planter in game.puzzle.street.planters key at { <scenery.Shrub planter={planter}/> }
-    <aiming.Layer/>
+    if game.is_released {
+      <Signal is_green={not replay.is_at_end} ticks_left={game.puzzle.green_ticks - replay.tick}/>
+      <playback.Layer/>
+    } else {
+      <Signal is_green={false} ticks_left={game.puzzle.green_ticks}/>
+      <aiming.Layer/>
+    }
   </svg>
 }

@@ -4,6 +4,7 @@ import ./forecast
 import ./geometry { Heading, Point }
 import ./puzzle { Plan }
 import ./puzzles
+import ./route
 import ./run { Run }
 import ./walker { Pace }
 
@@ -13,6 +14,10 @@ const grip_radius = 1100
 pub var puzzle_index: Size = 0
 pub var plan: Plan = puzzles.all[0].opening_plan()
 pub var selected: Size = 0
+pub var is_released = false
+
+// Where each of the party went the last time that they were released.
+pub var last_trails: List<List<Point>> = []
 
 // While a pointer is aiming, this has its id and the plan as it was before.
 data Drag { pointer: Int, before: Plan }
@@ -31,9 +36,19 @@ pub fn person(who: Size) -> Person { cast.person(who, @puzzle.party.size) }
 pub fn open(index: Size) {
   @drag = none
   @selected = 0
+  @is_released = false
+  @last_trails = []
   @puzzle_index = index
   @plan = puzzles.all[index].opening_plan()
 }
+
+pub fn release() {
+  end_drag()
+  @is_released = true
+  @last_trails = List.filled_by(@plan.size, who => route.corners(@run, who, @run.last_tick()))
+}
+
+pub fn return_to_plan() { @is_released = false }
 
 pub fn select(who: Size) {
   end_drag()
@@ -68,7 +83,7 @@ fn reach(who: Size, point: Point) -> Int {
 
 // A press on a walker picks them, and a press anywhere else aims the one who's picked.
 pub fn start_drag(pointer: Int, point: Point) {
-  if @drag is not none { return }
+  if @is_released or @drag is not none { return }
 
   @drag = Drag { pointer, before: @plan }
   nearest = List.filled_by(@plan.size, who => who).min_by(who => reach(who, point))

@@ -1,0 +1,66 @@
+import test_tabs { BrowserTab, css, wait }
+import ./page_helpers { heading_of, open_crossing, point_to }
+
+with test_tabs
+
+fn clock(tab: BrowserTab) -> Text { tab.texts(css(".clock")).join("") }
+
+test "the replay plays, pauses, and stops when the light changes" {
+  tab = open_crossing(1)
+  expect tab.texts(css(".signal")) == ["16"] and tab.count(css(".signal.green")) == 0
+  tab.click("Release")
+  wait(1650ms)
+  tab.click("Pause")
+  wait(5s)
+  expect clock(tab) == "2.0 s" and tab.texts(css(".signal.green")) == ["14"]
+
+  tab.click("Play")
+  wait(15s)
+  expect clock(tab) == "16.0 s" and tab.texts(css(".signal")) == ["0"]
+  expect tab.count(css(".signal.green")) == 0
+
+  tab.click("Slow motion")
+  tab.click("Play")
+  wait(1100ms)
+  expect clock(tab) == "0.4 s"
+}
+
+test "the timeline shows a walker and their trail at any moment" {
+  tab = open_crossing(1)
+  tab.click("Release")
+  tab.type("Moment of the replay", "57")
+  wait(1s)
+  expect clock(tab) == "5.7 s"
+  expect tab.attribute(css(".people .party"), "transform") == "translate(-1518 18)"
+  expect tab.attribute(css(".trail"), "points") == "-6500,6500 -1518,1518 -1518,18 -1518,18"
+}
+
+test "going back to the plan leaves the last trail, and a new release starts from the top" {
+  tab = open_crossing(1)
+  expect tab.count(css(".last-trail")) == 0
+  tab.click("Release")
+  tab.click("Skip to the end")
+  tab.click("Adjust the plan")
+  expect tab.attribute(css(".last-trail"), "points") == "-6500,6500 -1518,1518 -1518,-9582"
+  tab.click("Release")
+  expect clock(tab) == "0.0 s" and tab.is_visible("Pause")
+}
+
+test "opening another crossing ends the replay" {
+  tab = open_crossing(9)
+  tab.click("Release")
+  wait(1s)
+  tab.click("Crossing 4")
+  wait(1s)
+  expect tab.is_visible("Release") and tab.count(css(".last-trail")) == 0
+}
+
+test "a double click releases once, and the street can't be aimed on during a replay" {
+  tab = open_crossing(1)
+  tab.double_click("Release")
+  point_to(tab, 8000, 6500)
+  tab.pointer_down()
+  tab.pointer_up()
+  tab.click("Adjust the plan")
+  expect heading_of(tab, "Ada") == "45"
+}
