@@ -1,6 +1,7 @@
 // The panel beside the board, which is for planning until the walkers are released.
 import icons { Icon }
 import ./game
+import ./log { Log }
 import ./planner { Planner }
 import ./replay
 import ./transport { Transport }
@@ -9,6 +10,7 @@ pub view Panel() {
   <div class="actions"><MainButton/></div>
   if game.is_released {
     <Transport/>
+    <Log/>
   } else {
     <Planner/>
   }

@@ -6,6 +6,11 @@ import ./walker { Walker }
 // A sidestep, and the tick at which it was taken.
 pub data Event { tick: Size, sidestep: Sidestep }
 
+// Whether either of the two is among the first `count` walkers.
+pub fn Event.involves(self, count: Size) -> Bool {
+  min(@sidestep.who, @sidestep.threat.other) < count
+}
+
 // There's a scene for the start, and one more for each tick of the light.
 pub type Run { pub readonly scenes: List<Scene> }
   claim @scenes.size > 0
