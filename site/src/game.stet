@@ -26,6 +26,7 @@ var drag: Drag? = none
 pub live puzzle = puzzles.all[@puzzle_index]
 pub live run = @puzzle.run(@plan)
 pub live events = @run.events()
+pub live verdict = @puzzle.judge(@run)
 pub live forecasts = List.filled_by(@plan.size, who => forecast.of(@run, @events, who))
 
 // How the crowd would cross if the player's walkers weren't there.

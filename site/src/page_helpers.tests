@@ -1,5 +1,7 @@
 // Steps that the page tests share.
 import test_tabs { BrowserTab, css, open_tab }
+import ./cast
+import ./puzzles
 
 pub fn open_crossing(number: Int) -> BrowserTab {
   tab = open_tab("/")
@@ -18,3 +20,17 @@ pub fn aim(tab: BrowserTab, name: Str, heading: Str) {
 
 // Moves the pointer to a place on the street, in millimeters from the middle.
 pub fn point_to(tab: BrowserTab, x: F64, y: F64) { tab.point_at(css("#board"), x, y) }
+
+pub fn follow_solution(tab: BrowserTab, number: Int) {
+  solution = puzzles.all[number - 1].solution()
+  for who, wanted in solution {
+    name = cast.person(who, solution.size).name
+    aim(tab, name, "{wanted.heading}")
+    tab.click("{wanted.pace.label}, {name}")
+  }
+}
+
+pub fn run_to_end(tab: BrowserTab) {
+  tab.click("Release")
+  tab.click("Skip to the end")
+}

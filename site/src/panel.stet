@@ -2,14 +2,32 @@
 import icons { Icon }
 import ./game
 import ./log { Log }
+import ./outcome
 import ./planner { Planner }
+import ./puzzles
 import ./replay
 import ./transport { Transport }
 
+live is_over = game.is_released and replay.has_finished
+
+live can_go_on =
+  @is_over and game.verdict.stars.has(:everyone_home) and game.puzzle_index + 1 < puzzles.all.size
+
 pub view Panel() {
-  <div class="actions"><MainButton/></div>
+  <div class="actions">
+    <MainButton/>
+    if @can_go_on {
+      <button class="main primary" on.click={game.open(game.puzzle_index + 1)}>
+        "Next crossing" <Icon name={icons.arrow_right}/>
+      </button>
+    }
+  </div>
+  <p class="sr-only" role="status">
+    if @is_over { {outcome.headline(game.verdict)} }
+  </p>
   if game.is_released {
     <Transport/>
+    if @is_over { <outcome.Outcome/> }
     <Log/>
   } else {
     <Planner/>

@@ -1,0 +1,73 @@
+// How the crossing turned out, which is shown once the light has changed.
+import icons { Icon }
+import ./badge { Badge }
+import ./game
+import ./puzzle { Star, Verdict }
+import ./street { Shop }
+import ./wording
+
+pub view Outcome() {
+  verdict = game.verdict
+
+  <section class="outcome" class.won={verdict.stars.has(:everyone_home)}>
+    <h3>{headline(verdict)}</h3>
+    <ul class="fates">
+      for who in 0..game.plan.size {
+        <li><Badge person={game.person(who)}/> " {fate_of(who)}"</li>
+      }
+    </ul>
+    if not verdict.stranded.is_empty() {
+      <div class="stranded">
+        <strong>"Stranded in the road"</strong>
+        <ul>
+          for who in verdict.stranded { <li><Badge person={game.person(who)}/></li> }
+        </ul>
+      </div>
+    }
+    if not verdict.stars.is_empty() {
+      <ul class="stars">
+        for star in Star.all { <Award star={star} verdict={verdict}/> }
+      </ul>
+    }
+  </section>
+}
+
+view Award(star: Star, verdict: Verdict) {
+  is_earned = verdict.stars.has(star)
+
+  <li class.earned={is_earned}>
+    <Icon name={icons.star}/>
+    if not is_earned { <span class="sr-only">"Not earned: "</span> }
+    match star {
+      :everyone_home => "Everyone home"
+      :nobody_stranded => "Nobody stranded"
+      :within_par => "{verdict.sidesteps.with_noun("sidestep")}, par {game.puzzle.par}"
+    }
+  </li>
+}
+
+pub fn headline(verdict: Verdict) -> Text {
+  if verdict.stars.size == Star.all.size { return "Impeccable manners!" }
+  if verdict.stars.has(:everyone_home) { return "Home, with room for polish" }
+  if verdict.home_count == 0 { return "Nobody got home" }
+
+  "{verdict.home_count} of {game.plan.size} got home"
+}
+
+fn fate_of(who: Size) -> Text {
+  match game.run.finish()[who].status {
+    :inside(shop) =>
+      "reached the {shop.title.lower_ascii()} at {wording.seconds(game.run.halt_of(who))}."
+    :stopped(:taken_door(shop)) =>
+      "found {occupant_of(shop)} already in the {shop.title.lower_ascii()}."
+    :stopped(:planter) => "was stopped by a planter."
+    :stopped(:edge) => "came to the edge of the square."
+    :walking => "was still walking when the light changed."
+  }
+}
+
+fn occupant_of(shop: Shop) -> Text {
+  who = game.run.scenes[game.run.last_tick()].occupant(shop)
+    else panic("an empty shop turned someone away")
+  game.person(who).name
+}

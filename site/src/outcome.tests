@@ -1,0 +1,61 @@
+import test_tabs { css, role, wait }
+import ./page_helpers { aim, follow_solution, open_crossing, run_to_end }
+
+with test_tabs
+
+test "a win is announced when the light changes, and leads on to the next crossing" {
+  tab = open_crossing(1)
+  aim(tab, "Ada", "70")
+  tab.click("Release")
+  wait(5s)
+  expect tab.count(css(".outcome")) == 0 and not tab.is_visible("Next crossing")
+  wait(10s)
+  expect tab.texts(role(:status)).has("Impeccable manners!")
+
+  // She turns at (1200, 3695), and her 93rd stride of (63, -135) after that reaches the mat.
+  expect tab.texts(css(".fates li")) == ["1 Ada reached the bookshop at 14.8 s."]
+  expect tab.texts(css(".stars .earned"))
+    == ["Everyone home", "Nobody stranded", "1 sidestep, par 1"]
+  expect tab.count(css(".stranded")) == 0
+
+  tab.type("Moment of the replay", "10")
+  tab.click("Next crossing")
+  expect tab.texts(css("h2")) == ["Crossing 2 Mind Your Pace"] and tab.is_visible("Release")
+}
+
+test "whoever is left in the road is listed, whether they're yours or a stranger" {
+  tab = open_crossing(1)
+  run_to_end(tab)
+
+  // Dr. Sato ends 45 mm inside the curb, and one degree is enough to leave him short of it.
+  expect tab.texts(css(".stranded li")) == ["1 Ada"]
+  tab.click("Adjust the plan")
+  tab.click("Turn Ada left")
+  run_to_end(tab)
+  expect tab.texts(css(".outcome h3")) == ["Nobody got home"]
+  expect tab.texts(css(".fates li")) == ["1 Ada came to the edge of the square."]
+  expect tab.texts(css(".stranded li")) == ["1 Ada", "4 Dr. Sato"]
+  expect tab.texts(css(".bubble")) == ["Stranded!", "Stranded!"]
+  expect tab.count(css(".stars")) == 0 and not tab.is_visible("Next crossing")
+}
+
+test "an outcome doesn't outlast its plan" {
+  tab = open_crossing(1)
+  run_to_end(tab)
+  tab.click("Adjust the plan")
+  tab.click("Release")
+  expect tab.count(css(".outcome")) == 0
+}
+
+test "every crossing can be won on the page, with its walkers in different shops" {
+  set_time_limit(120s)
+  number = each(1..=9)
+  tab = open_crossing(number)
+  follow_solution(tab, number)
+  run_to_end(tab)
+  expect tab.count(css(".stars .earned")) == 3
+  shops = tab.texts(css(".fates li"))
+    .map(fate => (fate.cut_text("reached").1 else "").cut_text(" at ").0 + "")
+  expect Set.of(shops).size == tab.count(css(".shop.open"))
+  expect tab.is_visible("Next crossing") == (number < 9)
+}
