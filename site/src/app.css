@@ -26,6 +26,8 @@ nav button {
 }
 nav button:hover { background: var(--border) }
 nav button[aria-current] { background: var(--foreground); color: var(--paper) }
+.rating { color: color-mix(in oklab, currentColor 22%, transparent); font-size: 0.625rem }
+.won { color: var(--gold) }
 
 main {
   display: grid;

@@ -1,9 +1,15 @@
 // The page's frame: the title, the choice of puzzle, the board and the panel beside it.
+import widgets/toasts
 import widgets/tooltips
+import ./address
 import ./board { Board }
 import ./game
 import ./panel { Panel }
+import ./progress
+import ./puzzle { Star }
 import ./puzzles
+
+task arrive { address.arrive() }
 
 view Page() {
   <div class="page">
@@ -19,6 +25,7 @@ view Page() {
       <div class="stage"><Board/></div>
       <section class="panel" key={game.puzzle_index}><Panel/></section>
     </main>
+    <toasts.ToastList/>
     <tooltips.Tooltips/>
   </div>
 }
@@ -26,13 +33,18 @@ view Page() {
 view PuzzleChoice() {
   <nav aria-label="Crossings">
     for index, puzzle in puzzles.all key index {
+      stars = progress.stars_of(puzzle)
       <button
         class="plain"
         aria-label="Crossing {index + 1}"
+        data-tip="{puzzle.title}: {stars} of {Star.all.size} stars"
         aria-current={if index == game.puzzle_index { "true" }}
-        on.click={game.open(index)}
+        on.click={address.open(index)}
       >
         "{index + 1}"
+        <span class="rating" aria-hidden="true">
+          for star in 0..Star.all.size { <span class.won={star < stars}>"★"</span> }
+        </span>
       </button>
     }
   </nav>

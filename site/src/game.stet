@@ -2,11 +2,12 @@
 import ./cast { Person }
 import ./forecast
 import ./geometry { Heading, Point }
+import ./progress
 import ./puzzle { Plan }
 import ./puzzles
 import ./route
 import ./run { Run }
-import ./walker { Pace }
+import ./walker { Aim, Pace }
 
 // A press this near to a walker, or to the tip of their arrow, takes hold of them.
 const grip_radius = 1100
@@ -35,12 +36,21 @@ pub live crowd_alone = Run(@puzzle.street, @puzzle.crowd, @puzzle.green_ticks)
 pub fn person(who: Size) -> Person { cast.person(who, @puzzle.party.size) }
 
 pub fn open(index: Size) {
-  @drag = none
+  end_drag()
   @selected = 0
   @is_released = false
   @last_trails = []
   @puzzle_index = index
-  @plan = puzzles.all[index].opening_plan()
+  @plan = progress.plan_for(@puzzle)
+}
+
+// Shows someone else's plan. The player's own stays saved until they change this one.
+pub fn try_out(plan: Plan) { @plan = plan }
+
+fn set_aim(who: Size, aim: Aim) {
+  select(who)
+  @plan[who] = aim
+  progress.keep_plan(@puzzle, @plan)
 }
 
 pub fn release() {
@@ -56,19 +66,13 @@ pub fn select(who: Size) {
   @selected = who
 }
 
-pub fn set_heading(who: Size, heading: Heading) {
-  select(who)
-  @plan[who].heading = heading
-}
+pub fn set_heading(who: Size, heading: Heading) { set_aim(who, Aim { ..@plan[who], heading }) }
 
 pub fn turn(who: Size, degrees: Int) {
   set_heading(who, geometry.turned(@plan[who].heading, degrees))
 }
 
-pub fn set_pace(who: Size, pace: Pace) {
-  select(who)
-  @plan[who].pace = pace
-}
+pub fn set_pace(who: Size, pace: Pace) { set_aim(who, Aim { ..@plan[who], pace }) }
 
 // A walker's arrow reaches as far as they go in two seconds.
 pub fn arrow_tip(who: Size) -> Point {
@@ -104,7 +108,10 @@ pub fn move_drag(point: Point) {
   @plan[@selected].heading = point.minus(origin).heading()
 }
 
-pub fn end_drag() { @drag = none }
+pub fn end_drag() {
+  ended = @drag.take() else return
+  if @plan != ended.before { progress.keep_plan(@puzzle, @plan) }
+}
 
 pub fn cancel_drag() {
   if @drag.take() is some(drag) { @plan = drag.before }

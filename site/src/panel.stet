@@ -1,5 +1,6 @@
 // The panel beside the board, which is for planning until the walkers are released.
 import icons { Icon }
+import ./address
 import ./game
 import ./log { Log }
 import ./outcome
@@ -17,10 +18,18 @@ pub view Panel() {
   <div class="actions">
     <MainButton/>
     if @can_go_on {
-      <button class="main primary" on.click={game.open(game.puzzle_index + 1)}>
+      <button class="main primary" on.click={address.open(game.puzzle_index + 1)}>
         "Next crossing" <Icon name={icons.arrow_right}/>
       </button>
     }
+    <button
+      class="ghost icon"
+      aria-label="Copy a link to this plan"
+      data-tip="Copy a link to this plan"
+      on.click={address.copy_link()}
+    >
+      <Icon name={icons.link}/>
+    </button>
   </div>
   <p class="sr-only" role="status">
     if @is_over { {outcome.headline(game.verdict)} }

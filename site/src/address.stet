@@ -1,0 +1,46 @@
+// The page's address names the open puzzle. A link that's shared has a plan in it too.
+import browser
+import router
+import widgets/toasts
+import ./game
+import ./plan_text
+import ./progress
+import ./puzzles
+
+pub fn open(index: Size) {
+  game.open(index)
+  router.replace("?crossing={index + 1}")
+}
+
+pub fn arrive() {
+  shared = router.query("plan")
+  open(linked_puzzle() else first_unsolved())
+  text = shared else return
+  if plan_text.parse(text, game.plan.size) is some(plan) {
+    game.try_out(plan)
+    toasts.show("This is the plan from your link. Release it to see how it goes.")
+  } else {
+    toasts.show("The plan in that link couldn't be read.", kind: :warning)
+  }
+}
+
+fn linked_puzzle() -> Size? {
+  number = try (try router.query("crossing")).to_int()
+  if 1 <= number <= puzzles.all.size { number - 1 } else { none }
+}
+
+fn first_unsolved() -> Size {
+  puzzles.all.find_where(puzzle => progress.stars_of(puzzle) == 0) else 0
+}
+
+pub action copy_link() {
+  skip if running
+
+  page = window.location.origin + window.location.pathname
+  link = "{page}?crossing={game.puzzle_index + 1}&plan={plan_text.write(game.plan)}"
+  if await Clipboard.write(link) {
+    toasts.show("Copied a link to this plan.", kind: :success)
+  } else {
+    toasts.show("This browser wouldn't copy the link: {link}", kind: :error, duration: 0s)
+  }
+}

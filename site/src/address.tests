@@ -1,0 +1,32 @@
+import test_tabs { css, open_tab }
+import ./page_helpers { aim, heading_of, open_crossing }
+
+with test_tabs
+
+test "a copied link shows a friend the same plan" {
+  tab = open_crossing(4)
+  aim(tab, "Bo", "102")
+  tab.click("Hurry, Ada")
+  tab.click("Copy a link to this plan")
+  link = tab.copied() else ""
+  expect link.starts_with("http") and link.ends_with("/?crossing=4&plan=133.hurry-102.walk")
+
+  friend = open_tab("/?crossing=4&plan=133.hurry-102.walk", browser: "friend")
+  expect friend.texts(css("h2")) == ["Crossing 4 Short Green"] and heading_of(friend, "Bo") == "102"
+  expect friend.texts(css(".segmented [aria-pressed=true]")) == ["Hurry", "Walk"]
+}
+
+test "looking at a friend's plan doesn't lose your own" {
+  tab = open_crossing(1)
+  aim(tab, "Ada", "70")
+  other = open_tab("/?crossing=1&plan=200.amble")
+  expect heading_of(other, "Ada") == "200"
+  other.reload()
+  expect heading_of(other, "Ada") == "70"
+}
+
+test "a broken link opens the first crossing, and says that its plan couldn't be read" {
+  tab = open_tab("/?crossing={each("0", "10", "two", "1")}&plan=1.walk-2.walk")
+  expect tab.texts(css("h2")) == ["Crossing 1 After You"] and heading_of(tab, "Ada") == "45"
+  expect tab.is_visible("The plan in that link couldn't be read.")
+}
