@@ -12,6 +12,7 @@ path, polyline { fill: none; stroke-linecap: round; stroke-linejoin: round }
 .crowd-route .dots { stroke-width: 150 }
 .crowd-route path { stroke: #6b7384; stroke-width: 110 }
 
+.fan { fill: var(--tint); opacity: 0.3 }
 .last-trail { stroke: var(--tint); stroke-width: 260; opacity: 0.35 }
 
 .outlook:not(.selected) { opacity: 0.7 }

@@ -2,11 +2,18 @@
 import ./figure { Figure }
 import ./forecast { Forecast }
 import ./game
+import ./geometry
+import ./hints { Hint }
 import ./route
 import ./run { Event }
 import ./walker { ticks_per_second }
 
+const fan_radius = 9000
+
 pub view Layer() {
+  for who in 0..game.plan.size {
+    if hints.of(who) is some(hint) { <Fan who={who} hint={hint}/> }
+  }
   for who in 0..game.puzzle.crowd.size { <CrowdRoute who={who}/> }
   for who, trail in game.last_trails key who {
     <polyline class="last-trail {game.person(who).tint()}" points={route.polyline(trail)}/>
@@ -18,6 +25,17 @@ pub view Layer() {
       <Figure person={game.person(who)} at={walker.position} heading={walker.aim.heading}/>
     }
   </g>
+}
+
+view Fan(who: Size, hint: Hint) {
+  origin = game.puzzle.party[who].position
+  from = origin.plus(geometry.along(hint.from, fan_radius))
+  to = origin.plus(geometry.along(hint.to, fan_radius))
+
+  <path
+    class="fan {game.person(who).tint()}"
+    d="M {origin.x} {origin.y} L {from.x} {from.y} A {fan_radius} {fan_radius} 0 0 1 {to.x} {to.y} Z"
+  />
 }
 
 // The dots are a second apart, so they show the stranger's pace too.

@@ -13,6 +13,10 @@ test "a drag aims the walker at the pointer, until it's let go" {
   tab.pointer_up()
   point_to(tab, 0, 0)
   expect heading_of(tab, "Ada") == "0"
+
+  // The whole drag is one change.
+  tab.click("Undo")
+  expect heading_of(tab, "Ada") == "45" and tab.is_disabled("Undo")
 }
 
 test "a press on a walker picks them without turning anyone" {

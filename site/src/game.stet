@@ -1,4 +1,5 @@
 // Which puzzle is open, and the player's plan for it.
+import extra/undo
 import ./cast { Person }
 import ./forecast
 import ./geometry { Heading, Point }
@@ -14,6 +15,7 @@ const grip_radius = 1100
 
 pub var puzzle_index: Size = 0
 pub var plan: Plan = puzzles.all[0].opening_plan()
+var history = undo.History<Plan>.new()
 pub var selected: Size = 0
 pub var is_released = false
 
@@ -25,6 +27,8 @@ data Drag { pointer: Int, before: Plan }
 var drag: Drag? = none
 
 pub live puzzle = puzzles.all[@puzzle_index]
+pub live can_undo = @history.can_undo()
+pub live can_redo = @history.can_redo()
 pub live run = @puzzle.run(@plan)
 pub live events = @run.events()
 pub live verdict = @puzzle.judge(@run)
@@ -40,17 +44,36 @@ pub fn open(index: Size) {
   @selected = 0
   @is_released = false
   @last_trails = []
+  @history.clear()
   @puzzle_index = index
   @plan = progress.plan_for(@puzzle)
 }
 
 // Shows someone else's plan. The player's own stays saved until they change this one.
-pub fn try_out(plan: Plan) { @plan = plan }
+pub fn try_out(plan: Plan) { @history.change(edit @plan, it => it = plan) }
 
-fn set_aim(who: Size, aim: Aim) {
+pub fn set_aim(who: Size, aim: Aim) {
   select(who)
+  before = @plan
   @plan[who] = aim
+  finish_change(before)
+}
+
+fn finish_change(before: Plan) {
+  if @plan == before { return }
+
+  @history.record(before)
   progress.keep_plan(@puzzle, @plan)
+}
+
+pub fn undo_change() {
+  end_drag()
+  if @history.undo(edit @plan) { progress.keep_plan(@puzzle, @plan) }
+}
+
+pub fn redo_change() {
+  end_drag()
+  if @history.redo(edit @plan) { progress.keep_plan(@puzzle, @plan) }
 }
 
 pub fn release() {
@@ -109,8 +132,7 @@ pub fn move_drag(point: Point) {
 }
 
 pub fn end_drag() {
-  ended = @drag.take() else return
-  if @plan != ended.before { progress.keep_plan(@puzzle, @plan) }
+  if @drag.take() is some(drag) { finish_change(drag.before) }
 }
 
 pub fn cancel_drag() {

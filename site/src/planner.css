@@ -2,7 +2,7 @@
 
 .party li {
   display: grid;
-  grid-template-columns: 1fr auto;
+  grid-template-columns: 1fr auto auto;
   align-items: center;
   gap: 0.3rem;
   margin: 0;
@@ -14,11 +14,17 @@
 .party .selected { border-color: var(--tint); box-shadow: 0 0 0 1.5px var(--tint) }
 .name { font-size: 1.1rem; text-align: start }
 
-.heading { display: flex; align-items: center; gap: 0.15rem }
+.heading { display: flex; grid-column: 2 / -1; align-items: center; gap: 0.15rem }
 .heading input { width: 3.4rem; font-variant-numeric: tabular-nums; text-align: center }
 
 .segmented { display: flex; grid-column: 1 / -1; width: auto }
 .segmented button { flex: 1 }
 
-.outlook { grid-column: 1 / -1; margin: 0; color: var(--muted-foreground); font-size: 0.8125rem }
+.outlook, .hint, .ask, .history { margin: 0; font-size: 0.8125rem }
+.outlook { grid-column: 1 / 3; color: var(--muted-foreground) }
+.hint { display: flex; grid-column: 1 / -1; justify-content: space-between }
+.hint span { font-weight: 600 }
+
+.history { display: flex; align-items: center }
+.history span { margin-left: auto; color: var(--muted-foreground) }
 .tip { margin: 0; color: var(--muted-foreground); font-size: 0.8125rem; text-align: center }

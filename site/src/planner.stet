@@ -4,12 +4,22 @@ import ./wording
 import ./badge { Badge }
 import ./forecast { Forecast }
 import ./game
+import ./hints
 import ./walker { Aim, Pace }
 
 pub view Planner() {
   <ul class="party">
     for who, aim in game.plan key who { <Controls who={who} aim={aim}/> }
   </ul>
+  <div class="history">
+    <button class="ghost small" disabled={not game.can_undo} on.click={game.undo_change()}>
+      <Icon name={icons.undo_2}/> "Undo"
+    </button>
+    <button class="ghost small" disabled={not game.can_redo} on.click={game.redo_change()}>
+      <Icon name={icons.redo_2}/> "Redo"
+    </button>
+    <span>"Par: {game.puzzle.par.with_noun("sidestep")}"</span>
+  </div>
   <p class="tip">
     if game.plan.size > 1 {
       "Pick a walker, then drag on the street to aim them."
@@ -39,6 +49,7 @@ view Controls(who: Size, aim: Aim) {
       }
     </div>
     <p class="outlook">{outlook(game.forecasts[who])}</p>
+    <HintLine who={who} name={person.name}/>
   </li>
 }
 
@@ -52,6 +63,19 @@ fn outlook(forecast: Forecast) -> Text {
     :stopped(:planter) => "Will meet nobody, and stop at a planter."
     :walking => "Will meet nobody before the light changes."
     else => "Will meet nobody, and go straight on."
+  }
+}
+
+view HintLine(who: Size, name: Str) {
+  if hints.of(who) is some(hint) {
+    <p class="hint">
+      <span>"{hint.pace.label}, between {hint.from}° and {hint.to}°."</span>
+      <button class="link" aria-label="Show me {name}'s answer" on.click={hints.give_away(who)}>
+        "Show me"
+      </button>
+    </p>
+  } else {
+    <button class="link ask" aria-label="Hint for {name}" on.click={hints.ask(who)}>"Hint"</button>
   }
 }
 

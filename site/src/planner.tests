@@ -59,3 +59,21 @@ test "the forecast shows a dead end, or whom the walker will meet and where" {
   expect tab.attribute(css(".forecast"), "points") == "-6500,6500 -1518,1518 -1518,-1482"
   expect tab.count(css(".dead-end")) == 0 and tab.texts(css(".meeting")) == ["4"]
 }
+
+test "undo and redo go through the changes that were made to this crossing" {
+  tab = open_crossing(1)
+  tab.click("Walk, Ada")
+  expect tab.is_disabled("Undo")
+  aim(tab, "Ada", "90")
+  tab.click("Turn Ada right")
+  tab.click("Undo")
+  tab.click("Undo")
+  expect heading_of(tab, "Ada") == "45" and tab.is_disabled("Undo")
+  tab.click("Redo")
+  expect heading_of(tab, "Ada") == "90"
+
+  tab.click("Crossing 4")
+  expect tab.is_disabled("Undo") and tab.is_disabled("Redo")
+  tab.click("Crossing 1")
+  expect heading_of(tab, "Ada") == "90"
+}
