@@ -4,6 +4,8 @@ import widgets/tooltips
 import ./address
 import ./board { Board }
 import ./game
+import ./help { HelpButton }
+import ./keys
 import ./panel { Panel }
 import ./progress
 import ./puzzle { Star }
@@ -12,10 +14,11 @@ import ./puzzles
 task arrive { address.arrive() }
 
 view Page() {
-  <div class="page">
+  <div class="page" on.keydown={keys.press(event)}>
     <header>
       <h1>"After You, " <em>"Please"</em></h1>
       <PuzzleChoice/>
+      <HelpButton/>
     </header>
     <main>
       <section class="brief">

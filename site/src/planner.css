@@ -27,4 +27,3 @@
 
 .history { display: flex; align-items: center }
 .history span { margin-left: auto; color: var(--muted-foreground) }
-.tip { margin: 0; color: var(--muted-foreground); font-size: 0.8125rem; text-align: center }

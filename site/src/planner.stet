@@ -5,6 +5,7 @@ import ./badge { Badge }
 import ./forecast { Forecast }
 import ./game
 import ./hints
+import ./legend { Legend }
 import ./walker { Aim, Pace }
 
 pub view Planner() {
@@ -20,13 +21,7 @@ pub view Planner() {
     </button>
     <span>"Par: {game.puzzle.par.with_noun("sidestep")}"</span>
   </div>
-  <p class="tip">
-    if game.plan.size > 1 {
-      "Pick a walker, then drag on the street to aim them."
-    } else {
-      "Drag on the street to aim."
-    }
-  </p>
+  <Legend/>
 }
 
 view Controls(who: Size, aim: Aim) {

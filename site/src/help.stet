@@ -1,0 +1,58 @@
+// The rules, in a dialog.
+import icons { Icon }
+import widgets/dialog
+import widgets/shortcuts
+import ./keys
+
+pub view HelpButton() {
+  var is_open = false
+
+  <button
+    class="ghost icon"
+    aria-label="How to play"
+    data-tip="How to play"
+    on.click={@is_open = true}
+  >
+    <Icon name={icons.circle_question_mark}/>
+  </button>
+  if @is_open {
+    <dialog.Dialog aria-label="The rules" on.close={@is_open = false}>
+      <header>
+        <h2>"How to play"</h2>
+        <button class="ghost icon" aria-label="Close" on.click={@is_open = false}>
+          <Icon name={icons.x}/>
+        </button>
+      </header>
+      <Rules/>
+      <details>
+        <summary>"Keys that work just now"</summary>
+        <shortcuts.Sheet commands={keys.commands}/>
+      </details>
+    </dialog.Dialog>
+  }
+}
+
+view Rules() {
+  <ol>
+    <li>
+      <strong>"Aim, then release. "</strong>
+      "Give each of your walkers a heading and a pace, and get them all into the lit shops. The crowd always sets out the same way."
+    </li>
+    <li>
+      <strong>"Only a sidestep bends a path. "</strong>
+      "Everyone looks a second ahead. Whoever sees a near collision turns 45° away from it, and keeps the new heading. Two who meet dead on both step right."
+    </li>
+    <li>
+      <strong>"The earliest collision comes first. "</strong>
+      "If two would come at the same moment, a walker responds to the lower number."
+    </li>
+    <li>
+      <strong>"One walker to a door. "</strong>
+      "The first onto the mat goes in, even a stranger. A taken door, a planter or the edge of the square stops a walker for good."
+    </li>
+    <li>
+      <strong>"Mind the light. "</strong>
+      "Anyone in the road when it changes is stranded. Getting everyone home earns a star. Do it with nobody stranded for another, and with no more sidesteps than par for a third."
+    </li>
+  </ol>
+}
