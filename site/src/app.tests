@@ -1,11 +1,12 @@
 import test_tabs { css, open_tab }
+import ./page_helpers { open_crossing, run_to_end }
 
 with test_tabs
 
-test "the first crossing is drawn with its shop, its planter and its people" {
+test "the first crossing is drawn with its shop, its planters and its people" {
   tab = open_tab("/")
   expect tab.texts(css("h2")) == ["Crossing 1 After You"]
-  expect tab.texts(css(".shop.open")) == ["Bookshop"] and tab.count(css(".planter")) == 1
+  expect tab.texts(css(".shop.open")) == ["Bookshop"] and tab.count(css(".planter")) == 3
   expect tab.texts(css(".people .figure")) == ["1", "2", "3", "4"]
     and tab.texts(css(".people .party")) == ["1"]
   expect tab.attribute(css(".people .party"), "transform") == "translate(-6500 6500)"
@@ -18,4 +19,17 @@ test "every crossing can be opened" {
   tab.click("Crossing {index + 1}")
   expect tab.count(css(".people .figure")) == puzzle.party.size + puzzle.crowd.size
   expect tab.count(css(".shop.open")) == puzzle.party.size
+}
+
+test "the page fits a phone, while planning and at the end" {
+  tab = open_crossing(9)
+  tab.resize(360, 740)
+  expect not tab.overflows_horizontally(css("html"))
+  run_to_end(tab)
+  expect not tab.overflows_horizontally(css("html"))
+}
+
+test "nothing that's pressed or typed at random breaks the page" {
+  set_time_limit(120s)
+  open_crossing(each(1, 7)).run_random_steps(60)
 }

@@ -15,9 +15,12 @@ fn planter(x: Int, y: Int, radius: Int) -> Planter { Planter { center: Point { x
 pub const all: List<Puzzle> = [
   Puzzle {
     title: "After You",
-    advice: "The bookshop is behind a planter, and nobody walks in curves. Aim to meet a"
+    advice: "The bookshop is behind planters, and nobody walks in curves. Aim to meet a"
       + " stranger instead: you'll both step aside, and carry on the new way.",
-    street: Street { open_shops: [:books], planters: [planter(4600, -7000, 500)] },
+    street: Street {
+      open_shops: [:books],
+      planters: [planter(4400, -7000, 800), planter(4500, -8900, 600), planter(8900, -5000, 600)],
+    },
     green_ticks: 160,
     party: [start(-6500, 6500, 70, :walk)],
     crowd: [
@@ -29,7 +32,12 @@ pub const all: List<Puzzle> = [
     title: "Mind Your Pace",
     advice: "At a walk, you'll never meet the right person in the right place. Try arriving"
       + " sooner, or later.",
-    street: Street { open_shops: [:toys], planters: [planter(-5800, -3500, 900)] },
+    street: Street {
+      open_shops: [:toys],
+      planters: [
+        planter(-5800, -3500, 900), planter(-7700, -4300, 700), planter(-9200, -4500, 500),
+      ],
+    },
     green_ticks: 160,
     party: [start(7000, 7000, 318, :hurry)],
     crowd: [

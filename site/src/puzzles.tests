@@ -16,9 +16,12 @@ test "each puzzle's solution earns every star in exactly par, and its opening pl
 test "every door is behind a planter, so nobody gets home alone however they're aimed" {
   set_time_limit(120s)
   puzzle = all[each(0..all.size)]
+
+  // Half a minute is enough for the slowest to cross the square, so it isn't the light that stops
+  // them.
   for member in puzzle.party {
     for aim in every_aim() {
-      alone = Run(puzzle.street, [Start { ..member, aim }], puzzle.green_ticks)
+      alone = Run(puzzle.street, [Start { ..member, aim }], 300)
       expect not alone.finish()[0].is_inside()
     }
   }
@@ -50,4 +53,11 @@ test "Double Take can't be done in one sidestep, as its advice says" {
     verdict = all[2].judge(all[2].run([aim]))
     expect verdict.home_count == 0 or verdict.sidesteps >= 2
   }
+}
+
+test "the first three crossings are forgiving, with nine headings in a row that get home" {
+  (index, first) = each((0, 64), (1, 317), (2, 166))
+  puzzle = all[index]
+  plan = [Aim { ..puzzle.solution()[0], heading: first + each(0..9) }]
+  expect puzzle.judge(puzzle.run(plan)).home_count == 1
 }
