@@ -5,7 +5,7 @@
 :root {
   --font-heading: "Iowan Old Style", "Palatino Linotype", Palatino, Georgia, serif;
   --radius: 10px;
-  --paper: light-dark(#faf5ea, #1b1c21);
+  --paper: light-dark(#faf5ea, #12100c);
   --ink: #272b36;
   --cream: #fffaf0;
   --gold: #f0a91c;

@@ -17,6 +17,10 @@ fn place_of(event: PointerEvent) -> Point {
   }
 }
 
+fn is_taken(shop: Shop) -> Bool {
+  game.is_released and game.run.scenes[replay.tick].occupant(shop) is not none
+}
+
 pub view Board() {
   <svg
     id="board"
@@ -31,7 +35,11 @@ pub view Board() {
   >
     <scenery.Ground/>
     for shop in Shop.all {
-      <scenery.ShopFront shop={shop} is_open={game.puzzle.street.open_shops.has(shop)}/>
+      <scenery.ShopFront
+        shop={shop}
+        is_open={game.puzzle.street.open_shops.has(shop)}
+        is_taken={is_taken(shop)}
+      />
     }
     for at, planter in game.puzzle.street.planters key at { <scenery.Shrub planter={planter}/> }
     if game.is_released {

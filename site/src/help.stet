@@ -24,6 +24,7 @@ pub view HelpButton() {
         </button>
       </header>
       <Rules/>
+      <p class="muted">"A crossing's hints all come from one plan, so they work best together."</p>
       <details>
         <summary>"Keys that work just now"</summary>
         <shortcuts.Sheet commands={keys.commands}/>

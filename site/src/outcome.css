@@ -23,6 +23,8 @@ li { margin: 0 }
 .stars .earned { color: var(--foreground) }
 .earned :global(svg) { fill: var(--gold); stroke: #b97a0c }
 
+.finale { margin: 0; color: var(--primary-text); font-weight: 600; text-align: center }
+
 @media (prefers-reduced-motion: no-preference) {
   .earned :global(svg) { animation: pop 0.45s backwards }
   .earned:nth-child(2) :global(svg) { animation-delay: 0.15s }

@@ -2,7 +2,9 @@
 import icons { Icon }
 import ./badge { Badge }
 import ./game
+import ./progress
 import ./puzzle { Star, Verdict }
+import ./puzzles
 import ./street { Shop }
 import ./wording
 
@@ -29,7 +31,18 @@ pub view Outcome() {
         for star in Star.all { <Award star={star} verdict={verdict}/> }
       </ul>
     }
+    if verdict.stars.has(:everyone_home) { <Finale/> }
   </section>
+}
+
+view Finale() {
+  stars = puzzles.all.map(puzzle => progress.stars_of(puzzle))
+
+  if not stars.has(0) {
+    <p class="finale">
+      "That's every crossing, with {stars.sum()} of {stars.size * Star.all.size} stars. Thank you for giving way."
+    </p>
+  }
 }
 
 view Award(star: Star, verdict: Verdict) {

@@ -47,15 +47,23 @@ test "an outcome doesn't outlast its plan" {
   expect tab.count(css(".outcome")) == 0
 }
 
-test "every crossing can be won on the page, with its walkers in different shops" {
+fn shop_in(fate: Str) -> Text { (fate.cut_text("reached").1 else "").cut_text(" at ").0 }
+
+test "the whole game can be won on the page, with each walker in a different shop" {
   set_time_limit(120s)
-  number = each(1..=9)
-  tab = open_crossing(number)
-  follow_solution(tab, number)
-  run_to_end(tab)
-  expect tab.count(css(".stars .earned")) == 3
-  shops = tab.texts(css(".fates li"))
-    .map(fate => (fate.cut_text("reached").1 else "").cut_text(" at ").0 + "")
-  expect Set.of(shops).size == tab.count(css(".shop.open"))
-  expect tab.is_visible("Next crossing") == (number < 9)
+  tab = open_crossing(1)
+  for number in 1..=9 {
+    follow_solution(tab, number)
+    run_to_end(tab)
+    doors = tab.count(css(".shop.open"))
+    expect tab.count(css(".stars .earned")) == 3 and tab.count(css(".shop.taken")) == doors
+    expect Set.of(tab.texts(css(".fates li")).map(shop_in)).size == doors
+    if number < 9 {
+      expect tab.count(css(".finale")) == 0
+      tab.click("Next crossing")
+    }
+  }
+
+  expect not tab.is_visible("Next crossing")
+  expect tab.is_visible("That's every crossing, with 27 of 27 stars. Thank you for giving way.")
 }

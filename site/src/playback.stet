@@ -48,7 +48,10 @@ view Turn(event: Event, mine: Point, other: Point) {
 view Trail(who: Size, pose: pose.Pose) {
   live behind = route.polyline(route.corners(game.run, who, replay.tick))
   person = game.person(who)
-  points = "{@behind} {pose.at.x},{pose.at.y}"
+
+  // A trail ends at the mat, since the step into the doorway is no part of the walk.
+  is_inside = game.run.walker(replay.tick, who).is_inside()
+  points = if is_inside { @behind } else { "{@behind} {pose.at.x},{pose.at.y}" }
 
   if person.is_in_party {
     <polyline class="edging" points={points}/>

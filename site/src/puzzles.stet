@@ -15,8 +15,8 @@ fn planter(x: Int, y: Int, radius: Int) -> Planter { Planter { center: Point { x
 pub const all: List<Puzzle> = [
   Puzzle {
     title: "After You",
-    advice: "The bookshop is behind planters, and nobody walks in curves. Aim to meet a"
-      + " stranger instead: you'll both step aside, and carry on the new way.",
+    advice: "Ada wants the bookshop, but it's behind planters. Drag to aim her at a stranger"
+      + " instead: they'll both step aside, and carry on the new way.",
     street: Street {
       open_shops: [:books],
       planters: [planter(4400, -7000, 800), planter(4500, -8900, 600), planter(8900, -5000, 600)],

@@ -1,5 +1,5 @@
 import test_tabs { BrowserTab, css, wait }
-import ./page_helpers { heading_of, open_crossing, point_to }
+import ./page_helpers { heading_field, heading_of, open_crossing, point_to }
 
 with test_tabs
 
@@ -63,4 +63,18 @@ test "a double click releases once, and the street can't be aimed on during a re
   tab.pointer_up()
   tab.click("Adjust the plan")
   expect heading_of(tab, "Ada") == "45"
+}
+
+test "a door is taken at the moment that its walker reaches the mat, where their trail ends" {
+  tab = open_crossing(1)
+
+  // The heading is left uncommitted in its field, and is still what's released.
+  tab.type(heading_field("Ada"), "70")
+  tab.click("Release")
+  tab.type("Moment of the replay", "147")
+  expect tab.count(css(".shop.taken")) == 0
+  tab.type("Moment of the replay", "148")
+  expect tab.texts(css(".shop.taken")) == ["Bookshop"] and tab.texts(css(".bubble")) == ["Made it!"]
+  tab.click("Skip to the end")
+  expect tab.attribute(css(".trail"), "points") == "-6500,6500 1200,3695 6996,-8725"
 }

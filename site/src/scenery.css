@@ -42,6 +42,8 @@
 .doorway { fill: #ffd873 }
 .mat { fill: #ffe9a8; stroke: #e5a82e; stroke-width: 80 }
 .welcome { fill: none; stroke: #b97a0c; stroke-width: 130; stroke-linecap: round; stroke-linejoin: round }
+.taken .mat { fill: #d8c9ab; stroke: #c4b699 }
+.taken .welcome { display: none }
 
 .island { fill: #d8c9ab; stroke: #c4b699; stroke-width: 70 }
 .tub { fill: #56402f; stroke: #c06b43; stroke-width: 150 }

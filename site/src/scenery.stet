@@ -53,10 +53,11 @@ view Car(look: Int) {
 }
 
 // A shop is drawn with its door at the origin, and its inside toward the top.
-pub view ShopFront(shop: Shop, is_open: Bool) {
+pub view ShopFront(shop: Shop, is_open: Bool, is_taken: Bool) {
   <g
     class="shop {shop.name}"
     class.open={is_open}
+    class.taken={is_taken}
     transform="translate({shop.x} {shop.y}) rotate({shop.facing})"
   >
     if is_open {
