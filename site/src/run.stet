@@ -25,6 +25,7 @@ pub type Run { pub readonly scenes: List<Scene> }
 pub fn Run.new(street: Street, starts: [Start], green_ticks: Size) -> Run {
   claim result.scenes.size == green_ticks + 1
   claim result.scenes[0] == Scene(starts)
+  claim every tick in 0..green_ticks { result.scenes[tick + 1] == result.scenes[tick].next(street) }
 
   var scenes: List<Scene> = [Scene(starts)]
   for tick in 0..green_ticks { scenes.push(scenes[tick].next(street)) }

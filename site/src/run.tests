@@ -1,7 +1,7 @@
 import ./courtesy { Threat }
 import ./geometry { Heading, Point }
 import ./helpers { start }
-import ./street { Planter, Shop, is_in_square }
+import ./street { Planter, Shop, body_radius, is_in_square }
 import ./walker { Pace }
 
 test "the replay says who gave way to whom, and when" {
@@ -60,5 +60,27 @@ test "in any crowd, nobody ends up in a planter, outside the square, or both ind
   for who, walker in run.finish() {
     expect is_in_square(walker.position) and not planter.blocks(walker.position)
     expect not (walker.is_inside() and run.stranded().has(who))
+  }
+}
+
+type Offset = Int where -1500 <= it <= 1500
+
+test "two people on their own never bump, however their paths cross" (
+  heading: Heading,
+  paces: (Pace, Pace),
+  offset: (Offset, Offset),
+) {
+  // Each would be near the middle after 35 ticks.
+  first = geometry.along(180, paces.0.stride * 35)
+  second = geometry.along(heading, -paces.1.stride * 35).plus(Point { x: offset.0, y: offset.1 })
+  if first.is_within(courtesy.personal_space, second) { return }
+
+  run = Run(
+    Street {},
+    [start(first.x, first.y, 0, pace: paces.0), start(second.x, second.y, heading, pace: paces.1)],
+    70,
+  )
+  for scene in run.scenes {
+    expect not scene.walkers[0].position.is_within(2 * body_radius, scene.walkers[1].position)
   }
 }

@@ -32,6 +32,7 @@ pub fn Scene.occupant(self, shop: Shop) -> Size? {
 pub fn Scene.sidestep_of(self, who: Size) -> Sidestep? {
   require who < @walkers.size
   claim result?.threat == courtesy.earliest_threat(@walkers, who)
+  claim if result is some(sidestep) { sidestep.who == who }
 
   threat = try courtesy.earliest_threat(@walkers, who)
   Sidestep { who, threat, side: courtesy.side_to_step(@walkers[who], @walkers[threat.other]) }
@@ -53,6 +54,8 @@ pub spec fn follows(scene: Scene, who: Size, after: Walker) -> Bool {
 
   // A path bends by 45 degrees when a collision is coming, and never otherwise.
   (if sees_collision { turn == 45 or turn == 315 } else { turn == 0 })
+    // It bends to the side that the replay reports.
+    and (if scene.sidestep_of(who) is some(sidestep) { (turn == 45) == (sidestep.side == :right) } else { true })
     and after.aim.pace == before.aim.pace
     // Whoever is still walking has gone one stride along the new heading. Nobody else has moved.
     and after.position
@@ -65,9 +68,29 @@ pub spec fn follows(scene: Scene, who: Size, after: Walker) -> Bool {
     and (before.is_walking() or after == before)
 }
 
+// Whether someone who was walking in `before` meets just what lies one stride ahead of them.
+spec fn fares_fairly(before: Scene, after: Scene, who: Size, street: Street) -> Bool {
+  walker = after.walkers[who]
+  ahead = before.walkers[who].position.plus(walker.aim.velocity())
+
+  if street.door_at(ahead) is some(shop) {
+    // A door turns someone away only for one who came earlier, or at once with a lower number.
+    is_beaten = any other in 0..before.walkers.size {
+      before.walkers[other].status == :inside(shop) or (other < who and after.walkers[other].status == :inside(shop))
+    }
+    return walker.status == (if is_beaten { Status.stopped(:taken_door(shop)) } else { Status.inside(shop) })
+  }
+
+  // Nobody walks through a planter or out of the square, and nobody stops for anything else.
+  not walker.is_inside() and walker.is_walking() == (is_in_square(ahead) and not street.is_planted(ahead))
+}
+
 pub fn Scene.next(self, street: Street) -> Scene {
   claim result.walkers.size == @walkers.size
   claim every who in 0..@walkers.size { follows(self, who, result.walkers[who]) }
+  claim every who in 0..@walkers.size {
+    if @walkers[who].is_walking() { fares_fairly(self, result, who, street) }
+  }
 
   var next = self
   for who in 0..@walkers.size {
@@ -91,15 +114,6 @@ fn Scene.stride(edit self, who: Size, aim: Aim, street: Street) {
 }
 
 fn Scene.status_on_reaching(self, point: Point, street: Street) -> Status {
-  // A door turns someone away only if it has let someone else in.
-  claim if street.door_at(point) is some(shop) {
-    is_taken = any other in @walkers { other.status == :inside(shop) }
-    result == (if is_taken { Status.stopped(:taken_door(shop)) } else { Status.inside(shop) })
-  }
-
-  // Nobody walks through a planter, or out of the square.
-  claim if result is :walking { not street.is_planted(point) and is_in_square(point) }
-
   if street.door_at(point) is some(shop) {
     return if @occupant(shop) is none { :inside(shop) } else { :stopped(:taken_door(shop)) }
   }
