@@ -1,4 +1,4 @@
-import test_tabs { css, role, wait }
+import test_tabs { css, open_tab, role, wait }
 import ./page_helpers { aim, follow_solution, open_crossing, run_to_end }
 
 with test_tabs
@@ -37,6 +37,26 @@ test "whoever is left in the road is listed, whether they're yours or a stranger
   expect tab.texts(css(".stranded li")) == ["1 Ada", "4 Dr. Sato"]
   expect tab.texts(css(".bubble")) == ["Stranded!", "Stranded!"]
   expect tab.count(css(".stars")) == 0 and not tab.is_visible("Next crossing")
+}
+
+test "a win that strands strangers and goes over par earns one star" {
+  tab = open_crossing(1)
+  aim(tab, "Ada", "115")
+  run_to_end(tab)
+  expect tab.texts(css(".outcome h3")) == ["Home, with room for polish"]
+  expect tab.texts(css(".stranded li")) == ["3 Mrs. Lind", "4 Dr. Sato"]
+  expect tab.texts(css(".stars li"))
+    == ["Everyone home", "Not earned: Nobody stranded", "Not earned: 2 sidesteps, par 1"]
+  expect tab.count(css("nav .won")) == 1 and tab.is_visible("Next crossing")
+}
+
+test "when two want the same door, the second is told who has it" {
+  tab = open_tab("/?crossing=4&plan=119.hurry-14.hurry")
+  run_to_end(tab)
+  expect tab.texts(css(".outcome h3")) == ["1 of 2 got home"]
+  expect tab.texts(css(".fates li"))
+    == ["1 Ada reached the florist at 8.3 s.", "2 Bo found Ada already in the florist."]
+  expect tab.texts(css(".shop.taken")) == ["Florist"] and tab.count(css("nav .won")) == 0
 }
 
 test "an outcome doesn't outlast its plan" {
