@@ -60,7 +60,7 @@ These hold for every street, crowd and plan, in any call that doesn't panic.
 - The geometry that those claims rest on: the stride that a heading and a pace give, and the shapes
   of the road, the square, the mats and the planters.
 - That the side someone steps to is away from the other, and that two people on their own never bump.
-  In a crowd, people can overlap for a moment.
+  Nothing rules that out in a crowd.
 - The order of the replay's list, and counting your walkers' sidesteps for par.
 - That each crossing can be won with three stars, and that no heading or pace gets a walker home
   alone. The test tries all 1,080 aims for each walker. Par is the count in a known solution, and

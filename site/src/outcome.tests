@@ -59,6 +59,14 @@ test "when two want the same door, the second is told who has it" {
   expect tab.texts(css(".shop.taken")) == ["Florist"] and tab.count(css("nav .won")) == 0
 }
 
+test "the outcome tells a planter from a light that changed too soon" {
+  tab = open_crossing(6)
+  tab.click("Amble, Ada")
+  run_to_end(tab)
+  expect tab.texts(css(".fates li"))
+    == ["1 Ada was still walking when the light changed.", "2 Bo was stopped by a planter."]
+}
+
 test "an outcome doesn't outlast its plan" {
   tab = open_crossing(1)
   run_to_end(tab)

@@ -77,3 +77,15 @@ test "undo and redo go through the changes that were made to this crossing" {
   tab.click("Crossing 1")
   expect heading_of(tab, "Ada") == "90"
 }
+
+test "a stranger's route is drawn as if they were left alone, and their ghost where they'll be met" {
+  tab = open_crossing(1)
+
+  // Dr. Sato's stride is (-155, -125). He meets Ada after 47 of them, or the edge after 118.
+  expect tab.attribute(css(".meeting .figure"), "transform") == "translate(1515 2925)"
+  expect tab.count(
+    css(`.crowd-route .dots[points="8800,8800 -9490,-5950"][stroke-dasharray="0 2000"]`)
+  ) == 1
+}
+
+test "par is shown before the release" { expect open_crossing(3).is_visible("Par: 2 sidesteps") }

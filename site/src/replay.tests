@@ -30,7 +30,7 @@ test "the timeline shows a walker and their trail at any moment" {
   tab.click("Release")
   tab.type("Moment of the replay", "57")
   wait(1s)
-  expect clock(tab) == "5.7 s"
+  expect clock(tab) == "5.7 s" and tab.texts(css(".signal")) == ["11"]
   expect tab.attribute(css(".people .party"), "transform") == "translate(-1518 18)"
   expect tab.attribute(css(".trail"), "points") == "-6500,6500 -1518,1518 -1518,18 -1518,18"
 }

@@ -55,7 +55,11 @@ pub spec fn follows(scene: Scene, who: Size, after: Walker) -> Bool {
   // A path bends by 45 degrees when a collision is coming, and never otherwise.
   (if sees_collision { turn == 45 or turn == 315 } else { turn == 0 })
     // It bends to the side that the replay reports.
-    and (if scene.sidestep_of(who) is some(sidestep) { (turn == 45) == (sidestep.side == :right) } else { true })
+    and (if scene.sidestep_of(who) is some(sidestep) {
+      (turn == 45) == (sidestep.side == :right)
+    } else {
+      true
+    })
     and after.aim.pace == before.aim.pace
     // Whoever is still walking has gone one stride along the new heading. Nobody else has moved.
     and after.position
@@ -76,13 +80,17 @@ spec fn fares_fairly(before: Scene, after: Scene, who: Size, street: Street) -> 
   if street.door_at(ahead) is some(shop) {
     // A door turns someone away only for one who came earlier, or at once with a lower number.
     is_beaten = any other in 0..before.walkers.size {
-      before.walkers[other].status == :inside(shop) or (other < who and after.walkers[other].status == :inside(shop))
+      before.walkers[other].status == :inside(shop)
+        or (other < who and after.walkers[other].status == :inside(shop))
     }
-    return walker.status == (if is_beaten { Status.stopped(:taken_door(shop)) } else { Status.inside(shop) })
+
+    return walker.status
+      == (if is_beaten { Status.stopped(:taken_door(shop)) } else { Status.inside(shop) })
   }
 
   // Nobody walks through a planter or out of the square, and nobody stops for anything else.
-  not walker.is_inside() and walker.is_walking() == (is_in_square(ahead) and not street.is_planted(ahead))
+  not walker.is_inside()
+    and walker.is_walking() == (is_in_square(ahead) and not street.is_planted(ahead))
 }
 
 pub fn Scene.next(self, street: Street) -> Scene {
