@@ -49,27 +49,20 @@ fn Scene.aim_after_looking(self, who: Size) -> Aim {
 // Whether `after` is a fair way for the walker numbered `who` to be, one tick after `scene`.
 pub spec fn follows(scene: Scene, who: Size, after: Walker) -> Bool {
   before = scene.walkers[who]
-  turn = (after.aim.heading - before.aim.heading).floor_mod(360)
-  sees_collision = courtesy.earliest_threat(scene.walkers, who) is not none
+  if not before.is_walking() { return after == before }
 
-  // A path bends by 45 degrees when a collision is coming, and never otherwise.
-  (if sees_collision { turn == 45 or turn == 315 } else { turn == 0 })
-    // It bends to the side that the replay reports.
-    and (if scene.sidestep_of(who) is some(sidestep) {
-      (turn == 45) == (sidestep.side == :right)
-    } else {
-      true
-    })
+  // A path bends by 45 degrees, to the side that the replay reports, and never otherwise.
+  turn = match scene.sidestep_of(who) {
+    some(sidestep) => if sidestep.side == :right { 45 } else { -45 }
+    none => 0
+  }
+
+  // Whoever is still walking has gone one stride along the new heading. Nobody else has moved.
+  stride = if after.is_walking() { after.aim.velocity() } else { Point {} }
+
+  after.aim.heading == (before.aim.heading + turn).floor_mod(360)
     and after.aim.pace == before.aim.pace
-    // Whoever is still walking has gone one stride along the new heading. Nobody else has moved.
-    and after.position
-      == (if after.is_walking() {
-        before.position.plus(after.aim.velocity())
-      } else {
-        before.position
-      })
-    // Whoever has stopped or gone in stays that way.
-    and (before.is_walking() or after == before)
+    and after.position == before.position.plus(stride)
 }
 
 // Whether someone who was walking in `before` meets just what lies one stride ahead of them.
