@@ -17,6 +17,12 @@ pub type Scene { pub readonly walkers: List<Walker> }
       if a != b and @walkers[a].is_inside() { @walkers[a].status != @walkers[b].status }
     }
   }
+  // Nobody is turned away from an empty shop.
+  claim every walker in @walkers {
+    if walker.status is :stopped(:taken_door(shop)) {
+      any other in @walkers { other.status == :inside(shop) }
+    }
+  }
 
 pub fn Scene.new(starts: [Start]) -> Scene {
   claim result.walkers == starts.map(start => Walker { position: start.position, aim: start.aim })
@@ -25,6 +31,14 @@ pub fn Scene.new(starts: [Start]) -> Scene {
 }
 
 pub fn Scene.occupant(self, shop: Shop) -> Size? {
+  claim if result is some(who) {
+    who < @walkers.size and @walkers[who].status == :inside(shop)
+  }
+
+  claim if result is none {
+    every walker in @walkers { walker.status != :inside(shop) }
+  }
+
   @walkers.find_where(walker => walker.status == :inside(shop))
 }
 
@@ -81,9 +95,14 @@ spec fn fares_fairly(before: Scene, after: Scene, who: Size, street: Street) -> 
       == (if is_beaten { Status.stopped(:taken_door(shop)) } else { Status.inside(shop) })
   }
 
-  // Nobody walks through a planter or out of the square, and nobody stops for anything else.
-  not walker.is_inside()
-    and walker.is_walking() == (is_in_square(ahead) and not street.is_planted(ahead))
+  // Nobody walks through a planter or out of the square, and whoever stops is given the true
+  // reason.
+  match walker.status {
+    :walking => is_in_square(ahead) and not street.is_planted(ahead)
+    :stopped(:planter) => street.is_planted(ahead)
+    :stopped(:edge) => not is_in_square(ahead) and not street.is_planted(ahead)
+    :stopped(:taken_door(_)) | :inside(_) => false
+  }
 }
 
 pub fn Scene.next(self, street: Street) -> Scene {
@@ -103,6 +122,7 @@ pub fn Scene.next(self, street: Street) -> Scene {
 
 fn Scene.stride(edit self, who: Size, aim: Aim, street: Street) {
   require who < @walkers.size
+  proved require @walkers[who].is_walking()
 
   position = @walkers[who].position
   ahead = position.plus(aim.velocity())

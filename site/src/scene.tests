@@ -47,3 +47,9 @@ test "of two who reach a door on the same tick, the lower number goes in" {
 test "a shop that's closed lets nobody in" {
   expect walkers_after(40, [start(-7200, -7000, 0)])[0].status == :stopped(:edge)
 }
+
+test "a planter that stands at the edge is named as what stopped a walker" {
+  street = Street { planters: [Planter { center: Point { x: 10_400, y: 0 }, radius: 300 }] }
+  last = walkers_after(100, [start(0, 0, 90)], street: street)[0]
+  expect last.position == Point { x: 9600, y: 0 } and last.status == :stopped(:planter)
+}
