@@ -91,12 +91,55 @@ pub fn earliest_threat(walkers: [Walker], me: Size) -> Threat? {
   earliest
 }
 
+// How far to a walker's right the other would be when the two were nearest, if neither changed
+// course. Only its sign matters, so it's scaled up to stay a whole number.
+spec fn passing_offset(me: Walker, other: Walker) -> Int {
+  (mine, theirs) = (me.velocity(), other.velocity())
+  (x, y) = (other.position.x - me.position.x, other.position.y - me.position.y)
+  (dx, dy) = (theirs.x - mine.x, theirs.y - mine.y)
+
+  // They're nearest after `time / scale` ticks.
+  (time, scale) = (-(x * dx + y * dy), dx * dx + dy * dy)
+  (nearest_x, nearest_y) = (x * scale + dx * time, y * scale + dy * time)
+  mine.x * nearest_y - mine.y * nearest_x
+}
+
+// Whether the other is coming the opposite way, along the very same line.
+spec fn meet_dead_on(me: Walker, other: Walker) -> Bool {
+  (mine, theirs) = (me.velocity(), other.velocity())
+  (x, y) = (other.position.x - me.position.x, other.position.y - me.position.y)
+
+  mine.x * y == mine.y * x
+    and theirs.x * y == theirs.y * x
+    and mine.x * theirs.x + mine.y * theirs.y < 0
+}
+
+// Nobody steps toward the side on which the other would pass, and two who meet dead on step right.
+pub spec fn steps_away(me: Walker, other: Walker, side: Side) -> Bool {
+  match side {
+    :left => passing_offset(me, other) >= 0 and not meet_dead_on(me, other)
+    :right => passing_offset(me, other) <= 0
+  }
+}
+
 // A walker steps away from the side on which the other would brush past. Two who would meet dead on
 // both keep to the right, and someone who'd be run into from behind makes room on that side.
 pub fn side_to_step(me: Walker, other: Walker) -> Side {
+  claim steps_away(me, other, result)
+
   approach = me.velocity().minus(other.velocity())
   is_right_of_approach = approach.cross(other.position.minus(me.position)) > 0
   is_being_overtaken = approach.dot(me.velocity()) < 0
 
+  // The offset is the product of the two numbers whose signs were just tested.
+  spec (across, along) = (approach.cross(other.position.minus(me.position)), approach.dot(me.velocity()))
+  prove passing_offset(me, other) == across * along
+  proof sign_of_product(across, along)
+  prove if meet_dead_on(me, other) { across == 0 and along > 0 }
+
   if is_right_of_approach == is_being_overtaken { :right } else { :left }
+}
+
+proof fn sign_of_product(a: Int, b: Int) {
+  claim if (a > 0) == (b < 0) { a * b <= 0 } else { a * b >= 0 }
 }

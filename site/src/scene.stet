@@ -48,6 +48,13 @@ pub fn Scene.sidestep_of(self, who: Size) -> Sidestep? {
   claim result?.threat == courtesy.earliest_threat(@walkers, who)
   claim if result is some(sidestep) { sidestep.who == who }
 
+  // The side is chosen by looking at the very person who's being dodged.
+  claim if result is some(sidestep) {
+    (me, other) = (@walkers[who], @walkers[sidestep.threat.other])
+    sidestep.side == courtesy.side_to_step(me, other)
+      and courtesy.steps_away(me, other, sidestep.side)
+  }
+
   threat = try courtesy.earliest_threat(@walkers, who)
   Sidestep { who, threat, side: courtesy.side_to_step(@walkers[who], @walkers[threat.other]) }
 }

@@ -53,3 +53,10 @@ test "a planter that stands at the edge is named as what stopped a walker" {
   last = walkers_after(100, [start(0, 0, 90)], street: street)[0]
   expect last.position == Point { x: 9600, y: 0 } and last.status == :stopped(:planter)
 }
+
+test "a walker steps away from the one they dodge, though someone nearer is on the other side" {
+  east = each(-1, 1)
+  scene = Scene([start(-1400 * east, 0, 0), start(0, 0, 0), start(300 * east, -3000, 180)])
+  expect scene.sidestep_of(1)?.threat.other == some(2)
+  expect scene.sidestep_of(1)?.side == some(if east > 0 { Side.left } else { Side.right })
+}
