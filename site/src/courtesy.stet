@@ -132,7 +132,8 @@ pub fn side_to_step(me: Walker, other: Walker) -> Side {
   is_being_overtaken = approach.dot(me.velocity()) < 0
 
   // The offset is the product of the two numbers whose signs were just tested.
-  spec (across, along) = (approach.cross(other.position.minus(me.position)), approach.dot(me.velocity()))
+  spec (across, along) =
+    (approach.cross(other.position.minus(me.position)), approach.dot(me.velocity()))
   prove passing_offset(me, other) == across * along
   proof sign_of_product(across, along)
   prove if meet_dead_on(me, other) { across == 0 and along > 0 }

@@ -12,7 +12,13 @@ pub fn Point.dot(self, other: Point) -> Int { @x * other.x + @y * other.y }
 // This is positive when `other` points to the right of this direction.
 pub fn Point.cross(self, other: Point) -> Int { @x * other.y - @y * other.x }
 
+pub spec fn squared_distance(a: Point, b: Point) -> Int {
+  (a.x - b.x) * (a.x - b.x) + (a.y - b.y) * (a.y - b.y)
+}
+
 pub fn Point.is_within(self, distance: Int, other: Point) -> Bool {
+  claim result == (squared_distance(self, other) < distance * distance)
+
   gap = other.minus(self)
   gap.dot(gap) < distance * distance
 }
