@@ -1,8 +1,8 @@
 // The crossing at one instant, and how it moves on by a tick. First everyone looks and sidesteps at
 // once, and then everyone takes a stride, in order of number.
 import ./courtesy { Side, Threat }
-import ./geometry { Point }
-import ./street { Shop, Street, is_in_square }
+import ./geometry { Point, squared_distance }
+import ./street { Shop, Street, is_in_road, is_in_square, mat_radius }
 import ./walker { Aim, Status, Walker }
 
 // The walker numbered `who` saw a collision coming, and turned to this side.
@@ -22,6 +22,10 @@ pub type Scene { pub readonly walkers: List<Walker> }
     if walker.status is :stopped(:taken_door(shop)) {
       any other in @walkers { other.status == :inside(shop) }
     }
+  }
+  // Nobody who got home is also in the road, where they'd be listed as stranded.
+  claim every walker in @walkers {
+    if walker.is_inside() { not is_in_road(walker.position) }
   }
 
 pub fn Scene.new(starts: [Start]) -> Scene {
@@ -112,11 +116,25 @@ spec fn fares_fairly(before: Scene, after: Scene, who: Size, street: Street) -> 
   }
 }
 
+// Nobody gets into a closed shop, and nobody's stride ends in a planter or outside the square.
+spec fn keeps_in_bounds(before: Walker, after: Walker, street: Street) -> Bool {
+  if after.status is :inside(shop) and after != before and not street.open_shops.has(shop) {
+    return false
+  }
+
+  after.position == before.position
+    or (is_in_square(after.position) and not street.is_planted(after.position))
+}
+
 pub fn Scene.next(self, street: Street) -> Scene {
   claim result.walkers.size == @walkers.size
   claim every who in 0..@walkers.size { follows(self, who, result.walkers[who]) }
   claim every who in 0..@walkers.size {
     if @walkers[who].is_walking() { fares_fairly(self, result, who, street) }
+  }
+
+  claim every who in 0..@walkers.size {
+    keeps_in_bounds(@walkers[who], result.walkers[who], street)
   }
 
   var next = self
@@ -134,6 +152,7 @@ fn Scene.stride(edit self, who: Size, aim: Aim, street: Street) {
   position = @walkers[who].position
   ahead = position.plus(aim.velocity())
   status = @status_on_reaching(ahead, street)
+  proof if status is :inside(shop) { mat_is_far_from_road(position, ahead, shop) }
   @walkers[who] = Walker {
     position: if status is :walking { ahead } else { position },
     aim,
@@ -148,4 +167,14 @@ fn Scene.status_on_reaching(self, point: Point, street: Street) -> Status {
 
   if street.is_planted(point) { return :stopped(:planter) }
   if is_in_square(point) { :walking } else { :stopped(:edge) }
+}
+
+// Someone who's let in stays where they were, a stride short of the mat. That's still pavement.
+proof fn mat_is_far_from_road(position: Point, ahead: Point, shop: Shop) {
+  require squared_distance(ahead, Point { x: shop.x, y: shop.y }) < mat_radius * mat_radius
+  require squared_distance(ahead, position) <= 200 * 200
+  claim not is_in_road(position)
+
+  prove -mat_radius < ahead.x - shop.x < mat_radius, -mat_radius < ahead.y - shop.y < mat_radius
+  prove -200 <= ahead.x - position.x <= 200, -200 <= ahead.y - position.y <= 200
 }
