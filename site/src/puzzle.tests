@@ -35,6 +35,27 @@ test "a stranger who takes the door earns the player nothing" {
   expect verdict.home_count == 0 and verdict.stars.is_empty()
 }
 
+test "the plan is what's walked, and not the puzzle's own solution" {
+  run = meeting().run([Aim { heading: 270, pace: :amble }])
+  expect run.walker(1, 0).position == Point { x: -7110, y: -4000 } and run.last_tick() == 100
+}
+
+test "every walker in the party is counted, for sidesteps and for getting home" {
+  // The first walks straight into the bookshop, and only the second has to step aside.
+  puzzle = Puzzle {
+    ..meeting(),
+    street: Street { open_shops: [:bakery, :books] },
+    party: [start(7200, -7000, 0)] + meeting().party,
+    par: 0,
+  }
+
+  verdict = verdict_of(puzzle)
+  expect verdict.home_count == 2 and verdict.sidesteps == 1 and not verdict.stars.has(:within_par)
+
+  half_closed = verdict_of(Puzzle { ..puzzle, street: meeting().street })
+  expect half_closed.home_count == 1 and half_closed.stars.is_empty()
+}
+
 test "everyone begins by facing the middle" {
   puzzle = Puzzle {
     ..meeting(),

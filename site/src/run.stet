@@ -6,8 +6,14 @@ import ./walker { Walker }
 // A sidestep, and the tick at which it was taken.
 pub data Event { tick: Size, sidestep: Sidestep }
 
+spec fn is_before(a: Event, b: Event) -> Bool {
+  a.tick < b.tick or (a.tick == b.tick and a.sidestep.who < b.sidestep.who)
+}
+
 // Whether either of the two is among the first `count` walkers.
 pub fn Event.involves(self, count: Size) -> Bool {
+  claim result == (@sidestep.who < count or @sidestep.threat.other < count)
+
   min(@sidestep.who, @sidestep.threat.other) < count
 }
 
@@ -33,12 +39,20 @@ pub fn Run.new(street: Street, starts: [Start], green_ticks: Size) -> Run {
   Run { scenes }
 }
 
-pub fn Run.last_tick(self) -> Size { @scenes.size - 1 }
+pub fn Run.last_tick(self) -> Size {
+  claim result + 1 == @scenes.size
+
+  @scenes.size - 1
+}
 
 pub fn Run.walker(self, tick: Size, who: Size) -> read Walker { @scenes[tick].walkers[who] }
 
 // Everyone as they are when the light changes.
-pub fn Run.finish(self) -> [Walker] { @scenes[@last_tick()].walkers }
+pub fn Run.finish(self) -> [Walker] {
+  claim @scenes.last()?.walkers == some(result)
+
+  @scenes[@last_tick()].walkers
+}
 
 // The tick at which a walker stopped or went in, or the last one if they never did.
 pub fn Run.halt_of(self, who: Size) -> Size {
@@ -61,9 +75,20 @@ pub fn Run.events(self) -> List<Event> {
     }
   }
 
+  // Each comes after the one before, so none is listed twice.
+  claim every later in 0..result.size {
+    every earlier in 0..later { is_before(result[earlier], result[later]) }
+  }
+
   var events = List<Event>()
   for tick in 0..@last_tick() {
+    invariant every event in events { event.tick < tick }
+
     for who in 0..@finish().size {
+      invariant every event in events {
+        event.tick < tick or (event.tick == tick and event.sidestep.who < who)
+      }
+
       if @scenes[tick].sidestep_of(who) is some(sidestep) { events.push(Event { tick, sidestep }) }
     }
   }
