@@ -1,11 +1,11 @@
 // How the crossing turned out, which is shown once the light has changed.
 import icons { Icon }
 import ./badge { Badge }
+import ./fate
 import ./game
 import ./progress
 import ./puzzle { Star, Verdict }
 import ./puzzles
-import ./street { Shop }
 import ./wording
 
 pub view Outcome() {
@@ -68,19 +68,12 @@ pub fn headline(verdict: Verdict) -> Text {
 }
 
 fn fate_of(who: Size) -> Text {
-  match game.run.finish()[who].status {
-    :inside(shop) =>
-      "reached the {shop.title.lower_ascii()} at {wording.seconds(game.run.halt_of(who))}."
-    :stopped(:taken_door(shop)) =>
-      "found {occupant_of(shop)} already in the {shop.title.lower_ascii()}."
-    :stopped(:planter) => "was stopped by a planter."
-    :stopped(:edge) => "came to the edge of the square."
-    :walking => "was still walking when the light changed."
+  match fate.of(game.run, who) {
+    :home(shop, tick) => "reached the {shop.title.lower_ascii()} at {wording.seconds(tick)}."
+    :turned_away(shop, occupant) =>
+      "found {game.person(occupant).name} already in the {shop.title.lower_ascii()}."
+    :at_planter => "was stopped by a planter."
+    :at_edge => "came to the edge of the square."
+    :still_walking => "was still walking when the light changed."
   }
-}
-
-fn occupant_of(shop: Shop) -> Text {
-  who = game.run.scenes[game.run.last_tick()].occupant(shop)
-    else panic("an empty shop turned someone away")
-  game.person(who).name
 }

@@ -56,7 +56,26 @@ pub fn Run.finish(self) -> [Walker] {
 
 // The tick at which a walker stopped or went in, or the last one if they never did.
 pub fn Run.halt_of(self, who: Size) -> Size {
-  @scenes.find_where(scene => not scene.walkers[who].is_walking()) else @last_tick()
+  require who < @finish().size
+  claim result <= @last_tick()
+  claim every tick in 0..result { @scenes[tick].walkers[who].is_walking() }
+  claim result == @last_tick() or not @scenes[result].walkers[who].is_walking()
+
+  // From then on, nothing about them changes.
+  claim every tick in result..@scenes.size { @scenes[tick].walkers[who] == @finish()[who] }
+
+  halt = @scenes.find_where(scene => not scene.walkers[who].is_walking()) else return @last_tick()
+  proof stays_put(self, who, halt, @last_tick())
+  halt
+}
+
+// Whoever has stopped or gone in is the same at every later tick.
+proof fn stays_put(run: Run, who: Size, halt: Size, until: Size) {
+  require halt <= until < run.scenes.size, who < run.scenes[0].walkers.size
+  require not run.scenes[halt].walkers[who].is_walking()
+  claim every tick in halt..=until { run.scenes[tick].walkers[who] == run.scenes[halt].walkers[who] }
+
+  if until > halt { stays_put(run, who, halt, until - 1) }
 }
 
 // Who gave way to whom, in order of time and then of number.
