@@ -10,8 +10,25 @@ const glimpse_ticks = 20
 // `heading` and `status` are how the walker is at the end of `path`.
 pub data Forecast { path: List<Point>, meeting: Event?, heading: Heading, status: Status }
 
-pub fn of(run: Run, events: [Event], who: Size) -> Forecast {
-  meeting = events.first_where(event => event.sidestep.who == who)
+pub fn of(run: Run, who: Size) -> Forecast {
+  require who < run.finish().size
+
+  // The meeting is the walker's first sidestep, and there's none only if they take none.
+  claim if result.meeting is some(event) {
+    event.tick < run.last_tick() and run.scenes[event.tick].sidestep_of(who) == some(event.sidestep)
+  }
+
+  claim every tick in 0..(result.meeting?.tick else run.last_tick()) {
+    run.scenes[tick].sidestep_of(who) is none
+  }
+
+  // The path is the one that will be walked, to two seconds past that or until the light changes.
+  spec end = min((result.meeting?.tick else run.last_tick()) + 20, run.last_tick())
+  claim result.path == route.walked(run, who, end)
+  claim result.heading == run.scenes[end].walkers[who].aim.heading
+  claim result.status == run.scenes[end].walkers[who].status
+
+  meeting = first_sidestep(run, who)
   until = if meeting is some(event) {
     min(event.tick + glimpse_ticks, run.last_tick())
   } else {
@@ -26,4 +43,12 @@ pub fn of(run: Run, events: [Event], who: Size) -> Forecast {
     heading: last.aim.heading,
     status: last.status,
   }
+}
+
+fn first_sidestep(run: Run, who: Size) -> Event? {
+  for tick in 0..run.last_tick() {
+    if run.scenes[tick].sidestep_of(who) is some(sidestep) { return Event { tick, sidestep } }
+  }
+
+  none
 }

@@ -32,7 +32,7 @@ pub live can_redo = @history.can_redo()
 pub live run = @puzzle.run(@plan)
 pub live events = @run.events()
 pub live verdict = @puzzle.judge(@run)
-pub live forecasts = List.filled_by(@plan.size, who => forecast.of(@run, @events, who))
+pub live forecasts = List.filled_by(@plan.size, who => forecast.of(@run, who))
 
 // How the crowd would cross if the player's walkers weren't there.
 pub live crowd_alone = Run(@puzzle.street, @puzzle.crowd, @puzzle.green_ticks)
