@@ -10,6 +10,11 @@ import ./panel { Panel }
 import ./progress
 import ./puzzle { Star }
 import ./puzzles
+import ./replay
+import ./round
+
+// The only way to release a plan also starts its replay from the top.
+claim never uses round.Round.release except [replay.release]
 
 task arrive { address.arrive() }
 

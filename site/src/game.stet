@@ -6,6 +6,7 @@ import ./geometry { Heading, Point }
 import ./progress
 import ./puzzle { Plan }
 import ./puzzles
+import ./round { Round }
 import ./route
 import ./run { Run }
 import ./walker { Aim, Pace }
@@ -14,10 +15,9 @@ import ./walker { Aim, Pace }
 const grip_radius = 1100
 
 pub var puzzle_index: Size = 0
-pub var plan: Plan = puzzles.all[0].opening_plan()
+pub var current = Round(puzzles.all[0], puzzles.all[0].opening_plan())
 var history = undo.History<Plan>.new()
 pub var selected: Size = 0
-pub var is_released = false
 
 // Where each of the party went the last time that they were released.
 pub var last_trails: List<List<Point>> = []
@@ -26,7 +26,9 @@ pub var last_trails: List<List<Point>> = []
 data Drag { pointer: Int, before: Plan }
 var drag: Drag? = none
 
-pub live puzzle = puzzles.all[@puzzle_index]
+pub live puzzle = @current.puzzle
+pub live plan = @current.plan
+pub live is_released = @current.is_released
 pub live can_undo = @history.can_undo()
 pub live can_redo = @history.can_redo()
 pub live run = @puzzle.run(@plan)
@@ -37,26 +39,37 @@ pub live forecasts = List.filled_by(@plan.size, who => forecast.of(@run, who))
 // How the crowd would cross if the player's walkers weren't there.
 pub live crowd_alone = Run(@puzzle.street, @puzzle.crowd, @puzzle.green_ticks)
 
+tested claim @puzzle.title == puzzles.all[@puzzle_index].title
+
 pub fn person(who: Size) -> Person { cast.person(who, @puzzle.party.size) }
 
 pub fn open(index: Size) {
   end_drag()
   @selected = 0
-  @is_released = false
   @last_trails = []
   @history.clear()
   @puzzle_index = index
-  @plan = progress.plan_for(@puzzle)
+  @current = Round(puzzles.all[index], progress.plan_for(puzzles.all[index]))
 }
 
 // Shows someone else's plan. The player's own stays saved until they change this one.
-pub fn try_out(plan: Plan) { @history.change(edit @plan, it => it = plan) }
+pub fn try_out(plan: Plan) {
+  before = @plan
+  @current.set_plan(plan)
+  if @plan != before { @history.record(before) }
+}
 
 pub fn set_aim(who: Size, aim: Aim) {
   select(who)
   before = @plan
-  @plan[who] = aim
+  put_aim(who, aim)
   finish_change(before)
+}
+
+fn put_aim(who: Size, aim: Aim) {
+  var aimed = copy @plan
+  aimed[who] = aim
+  @current.set_plan(aimed)
 }
 
 fn finish_change(before: Plan) {
@@ -68,21 +81,28 @@ fn finish_change(before: Plan) {
 
 pub fn undo_change() {
   end_drag()
-  if @history.undo(edit @plan) { progress.keep_plan(@puzzle, @plan) }
+  var earlier = copy @plan
+  if not @is_released and @history.undo(edit earlier) { restore(earlier) }
 }
 
 pub fn redo_change() {
   end_drag()
-  if @history.redo(edit @plan) { progress.keep_plan(@puzzle, @plan) }
+  var later = copy @plan
+  if not @is_released and @history.redo(edit later) { restore(later) }
+}
+
+fn restore(plan: Plan) {
+  @current.set_plan(plan)
+  progress.keep_plan(@puzzle, @plan)
 }
 
 pub fn release() {
   end_drag()
-  @is_released = true
+  @current.release()
   @last_trails = List.filled_by(@plan.size, who => route.corners(@run, who, @run.last_tick()))
 }
 
-pub fn return_to_plan() { @is_released = false }
+pub fn return_to_plan() { @current.return_to_plan() }
 
 pub fn select(who: Size) {
   end_drag()
@@ -128,7 +148,7 @@ pub fn move_drag(point: Point) {
   origin = @puzzle.party[@selected].position
   if point.is_within(grip_radius, origin) { return }
 
-  @plan[@selected].heading = point.minus(origin).heading()
+  put_aim(@selected, Aim { ..@plan[@selected], heading: point.minus(origin).heading() })
 }
 
 pub fn end_drag() {
@@ -136,5 +156,5 @@ pub fn end_drag() {
 }
 
 pub fn cancel_drag() {
-  if @drag.take() is some(drag) { @plan = drag.before }
+  if @drag.take() is some(drag) { @current.set_plan(drag.before) }
 }

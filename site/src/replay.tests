@@ -78,3 +78,16 @@ test "a door is taken at the moment that its walker reaches the mat, where their
   tab.click("Skip to the end")
   expect tab.attribute(css(".trail"), "points") == "-6500,6500 1200,3695 6996,-8725"
 }
+
+test "a release in the middle of a drag fixes the plan, whatever the pointer does next" {
+  tab = open_crossing(1)
+  point_to(tab, 8000, 6500)
+  tab.pointer_down()
+  tab.press("r")
+  point_to(tab, -6500, -8000)
+  tab.pointer_up()
+  tab.click("Adjust the plan")
+  expect heading_of(tab, "Ada") == "90"
+  tab.click("Undo")
+  expect heading_of(tab, "Ada") == "45" and tab.is_disabled("Undo")
+}

@@ -6,7 +6,9 @@ spec fn turns_at(run: Run, who: Size, tick: Size) -> Bool {
   run.scenes[tick].sidestep_of(who) is not none
 }
 
-spec fn place_at(run: Run, who: Size, tick: Size) -> Point { run.scenes[tick].walkers[who].position }
+spec fn place_at(run: Run, who: Size, tick: Size) -> Point {
+  run.scenes[tick].walkers[who].position
+}
 
 spec fn turns_before(run: Run, who: Size, until: Size) -> [Point] {
   range_list(0, until)
@@ -23,6 +25,7 @@ pub spec fn walked(run: Run, who: Size, until: Size) -> [Point] {
 // stands still.
 pub proof fn is_straight_between_corners(run: Run, who: Size, tick: Size) {
   require who < run.finish().size, 0 < tick < run.last_tick(), not turns_at(run, who, tick)
+
   spec (last, now) = (place_at(run, who, tick - 1), place_at(run, who, tick))
   spec next = place_at(run, who, tick + 1)
   claim next == now or (next.x - now.x == now.x - last.x and next.y - now.y == now.y - last.y)

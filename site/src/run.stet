@@ -73,7 +73,9 @@ pub fn Run.halt_of(self, who: Size) -> Size {
 proof fn stays_put(run: Run, who: Size, halt: Size, until: Size) {
   require halt <= until < run.scenes.size, who < run.scenes[0].walkers.size
   require not run.scenes[halt].walkers[who].is_walking()
-  claim every tick in halt..=until { run.scenes[tick].walkers[who] == run.scenes[halt].walkers[who] }
+  claim every tick in halt..=until {
+    run.scenes[tick].walkers[who] == run.scenes[halt].walkers[who]
+  }
 
   if until > halt { stays_put(run, who, halt, until - 1) }
 }

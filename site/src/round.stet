@@ -1,0 +1,47 @@
+// The player's go at one puzzle: their plan, and whether it has been released.
+import ./puzzle { Plan, Puzzle }
+
+pub type Round {
+  pub readonly puzzle: Puzzle,
+  pub readonly plan: Plan,
+  pub readonly is_released: Bool = false,
+  pub readonly stars: Size = 0,
+}
+  claim @plan.size == @puzzle.party.size
+  // A plan has no stars until it's released, and then just those that it earns.
+  claim @stars == if @is_released { @puzzle.judge(@puzzle.run(@plan)).stars.size } else { 0 }
+  // A plan can't change while its replay is shown.
+  claim every method { identical(@puzzle, old @puzzle) }
+  claim every method {
+    if old @is_released { @plan == old @plan }
+  }
+
+pub fn Round.new(take puzzle: Puzzle, take plan: Plan) -> Round {
+  require plan.size == puzzle.party.size
+  claim identical(result.puzzle, puzzle), result.plan == plan, not result.is_released
+
+  Round { puzzle, plan }
+}
+
+// This does nothing during a replay.
+pub fn Round.set_plan(edit self, take plan: Plan) {
+  require plan.size == @plan.size
+  claim @is_released == old @is_released
+  claim if not @is_released { @plan == plan }
+
+  if not @is_released { @plan = plan }
+}
+
+pub fn Round.release(edit self) {
+  claim @is_released, @plan == old @plan
+
+  @stars = @puzzle.judge(@puzzle.run(@plan)).stars.size
+  @is_released = true
+}
+
+pub fn Round.return_to_plan(edit self) {
+  claim not @is_released, @plan == old @plan
+
+  @stars = 0
+  @is_released = false
+}
