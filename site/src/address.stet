@@ -4,8 +4,8 @@ import router
 import widgets/toasts
 import ./game
 import ./plan_text
-import ./progress
 import ./puzzles
+import ./saves
 
 pub fn open(index: Size) {
   game.open(index)
@@ -30,7 +30,7 @@ fn linked_puzzle() -> Size? {
 }
 
 fn first_unsolved() -> Size {
-  puzzles.all.find_where(puzzle => progress.stars_of(puzzle) == 0) else 0
+  puzzles.all.find_where(puzzle => saves.stars_of(puzzle) == 0) else 0
 }
 
 pub action copy_link() {

@@ -7,14 +7,17 @@ import ./game
 import ./help { HelpButton }
 import ./keys
 import ./panel { Panel }
-import ./progress
 import ./puzzle { Star }
 import ./puzzles
 import ./replay
 import ./round
+import ./saves
 
 // The only way to release a plan also starts its replay from the top.
 claim never uses round.Round.release except [replay.release]
+
+// Nothing is saved but by these two, which go through the methods of Progress.
+claim never uses Storage.set except [saves.keep_plan, saves.keep_stars]
 
 task arrive { address.arrive() }
 
@@ -41,7 +44,7 @@ view Page() {
 view PuzzleChoice() {
   <nav aria-label="Crossings">
     for index, puzzle in puzzles.all key index {
-      stars = progress.stars_of(puzzle)
+      stars = saves.stars_of(puzzle)
       <button
         class="plain"
         aria-label="Crossing {index + 1}"

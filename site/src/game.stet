@@ -3,12 +3,12 @@ import extra/undo
 import ./cast { Person }
 import ./forecast
 import ./geometry { Heading, Point }
-import ./progress
 import ./puzzle { Plan }
 import ./puzzles
 import ./round { Round }
 import ./route
 import ./run { Run }
+import ./saves
 import ./walker { Aim, Pace }
 
 // A press this near to a walker, or to the tip of their arrow, takes hold of them.
@@ -49,7 +49,7 @@ pub fn open(index: Size) {
   @last_trails = []
   @history.clear()
   @puzzle_index = index
-  @current = Round(puzzles.all[index], progress.plan_for(puzzles.all[index]))
+  @current = Round(puzzles.all[index], saves.plan_for(puzzles.all[index]))
 }
 
 // Shows someone else's plan. The player's own stays saved until they change this one.
@@ -76,7 +76,7 @@ fn finish_change(before: Plan) {
   if @plan == before { return }
 
   @history.record(before)
-  progress.keep_plan(@puzzle, @plan)
+  saves.keep_plan(@current)
 }
 
 pub fn undo_change() {
@@ -93,7 +93,7 @@ pub fn redo_change() {
 
 fn restore(plan: Plan) {
   @current.set_plan(plan)
-  progress.keep_plan(@puzzle, @plan)
+  saves.keep_plan(@current)
 }
 
 pub fn release() {

@@ -3,9 +3,9 @@ import icons { Icon }
 import ./badge { Badge }
 import ./fate
 import ./game
-import ./progress
 import ./puzzle { Star, Verdict }
 import ./puzzles
+import ./saves
 import ./wording
 
 pub view Outcome() {
@@ -36,7 +36,7 @@ pub view Outcome() {
 }
 
 view Finale() {
-  stars = puzzles.all.map(puzzle => progress.stars_of(puzzle))
+  stars = puzzles.all.map(puzzle => saves.stars_of(puzzle))
 
   if not stars.has(0) {
     <p class="finale">

@@ -1,8 +1,8 @@
-// What the browser remembers of each puzzle: the latest plan, and the most stars won.
+// What's remembered of each puzzle: the latest plan, and the most stars won.
 import json { Json }
-import storage
 import ./plan_text
 import ./puzzle { Plan, Puzzle }
+import ./round { Round }
 
 type StarCount = Int where 0 <= it <= 3
 
@@ -10,29 +10,48 @@ data Attempt { plan: Text = "", stars: StarCount = 0 }
 Attempt is Json
 
 // The key is the puzzle's title, so that puzzles can be added or put in another order.
-data Progress { attempts: Map<Text, Attempt> = Map() }
-Progress is Json
+pub type Progress { attempts: Map<Text, Attempt> = Map() }
+  // Stars never fall, and there's only one way to gain them.
+  claim every method {
+    every title: Text { stars_at(self, title) >= stars_at(old self, title) }
+  }
+  claim every method except [keep_stars] {
+    every title: Text { stars_at(self, title) == stars_at(old self, title) }
+  }
 
-live saved = storage.slot("progress", Progress {})
+pub Progress is Json
 
-pub fn stars_of(puzzle: Puzzle) -> Int { @saved.value.attempts.get(puzzle.title)?.stars else 0 }
+spec fn stars_at(progress: Progress, title: Str) -> Int {
+  progress.attempts.get(title)?.stars else 0
+}
 
-pub fn plan_for(puzzle: Puzzle) -> Plan {
-  attempt = @saved.value.attempts.get(puzzle.title) else return puzzle.opening_plan()
+pub fn Progress.new() -> Progress { Progress {} }
+
+pub fn Progress.stars_of(self, puzzle: Puzzle) -> Int {
+  claim result == stars_at(self, puzzle.title)
+
+  @attempts.get(puzzle.title)?.stars else 0
+}
+
+pub fn Progress.plan_for(self, puzzle: Puzzle) -> Plan {
+  // Whatever was saved, there's an aim for each walker.
+  claim result.size == puzzle.party.size
+
+  attempt = @attempts.get(puzzle.title) else return puzzle.opening_plan()
   plan_text.parse(attempt.plan, puzzle.party.size) else puzzle.opening_plan()
 }
 
-pub fn keep_plan(puzzle: Puzzle, plan: Plan) {
-  (title, text) = (puzzle.title, plan_text.write(plan))
-  @saved.change(it => it.attempts.get_or_insert(title, Attempt {}).plan = text)
+pub fn Progress.keep_plan(edit self, round: Round) {
+  @attempts.get_or_insert(round.puzzle.title, Attempt {}).plan = plan_text.write(round.plan)
 }
 
-pub fn keep_stars(puzzle: Puzzle, stars: Int) {
-  if stars <= stars_of(puzzle) { return }
+pub fn Progress.keep_stars(edit self, round: Round) {
+  // The round's own puzzle has the better of its old stars and the round's. No other's change.
+  claim every title: Text {
+    earned = if title == round.puzzle.title { round.stars } else { 0 }
+    stars_at(self, title) == max(stars_at(old self, title), earned)
+  }
 
-  title = puzzle.title
-  @saved.change(it => {
-    edit attempt = it.attempts.get_or_insert(title, Attempt {})
-    attempt.stars = max(attempt.stars, stars)
-  })
+  edit attempt = @attempts.get_or_insert(round.puzzle.title, Attempt {})
+  attempt.stars = max(attempt.stars, round.stars)
 }

@@ -185,3 +185,8 @@ pub const all: List<Puzzle> = [
     par: 4,
   },
 ]
+
+// Progress is saved by title, so two puzzles that shared one would share their stars.
+claim every later in 0..all.size {
+  every earlier in 0..later { all[earlier].title != all[later].title }
+}

@@ -1,6 +1,6 @@
 // The clock that plays a released plan, and lets the player go back and forth through it.
 import ./game
-import ./progress
+import ./saves
 import ./walker { ticks_per_second }
 
 // This counts ticks, with a fraction so that people move smoothly between them.
@@ -47,7 +47,7 @@ pub fn seek(to: Int) {
 
 fn move_to(ticks: F64) {
   @time = ticks.clamp(0.0, F64(game.run.last_tick()))
-  if @tick >= @party_halt { progress.keep_stars(game.puzzle, game.verdict.stars.size) }
+  if @tick >= @party_halt { saves.keep_stars(game.current) }
   if @is_at_end {
     @is_playing = false
     @has_finished = true

@@ -1,5 +1,5 @@
-import test_tabs { BrowserTab, css, open_tab }
-import ./page_helpers { aim, heading_of, open_crossing, run_to_end }
+import test_tabs { BrowserTab, css, open_tab, wait }
+import ./page_helpers { aim, follow_solution, heading_of, open_crossing, run_to_end }
 
 with test_tabs
 
@@ -56,4 +56,50 @@ test "saved text that makes no sense is treated as a fresh start" {
   )
   tab.reload()
   expect heading_of(tab, "Ada") == "45" and stars_shown(tab) == 0
+}
+
+test "stars are saved only by a release, and not by a winning plan that's made or linked to" {
+  tab = open_tab("/?crossing=1&plan=70.walk")
+  for key in ["right", "left", "p"] { tab.press(key) }
+  wait(20s)
+  tab.reload()
+  expect heading_of(tab, "Ada") == "70" and stars_shown(tab) == 0
+}
+
+test "a replay that's left before its end gives no stars, to its own crossing or to the next" {
+  tab = open_crossing(2)
+  follow_solution(tab, 2)
+  tab.click("Crossing 1")
+  aim(tab, "Ada", "70")
+  tab.click("Release")
+  wait(2s)
+  tab.click(each("Adjust the plan", "Crossing 2"))
+  wait(20s)
+  expect stars_shown(tab) == 0
+}
+
+test "a worse win doesn't lower the stars, even from a tab that was opened before the better one" {
+  (first, second) = (open_crossing(1), open_crossing(1))
+  aim(second, "Ada", "115")
+  run_to_end(second)
+  expect stars_shown(first) == 1
+  aim(first, "Ada", "70")
+  run_to_end(first)
+  second.click("Adjust the plan")
+  run_to_end(second)
+  expect second.count(css(".stars .earned")) == 1
+  second.reload()
+  expect stars_shown(second) == 3
+}
+
+test "what an earlier version saved is still read, for every crossing" {
+  tab = open_tab("/")
+  titles = [
+    "After You", "Mind Your Pace", "Double Take", "Short Green", "Table for One",
+    "Just the Two of Us", "Three's a Crowd", "Lunch Hour", "Rush Hour",
+  ]
+  attempts = titles.map(title => `"` + title + `":{"plan":"200.amble","stars":2}`)
+  tab.store(:local, "progress", `{"attempts":{` + attempts.join(",") + "}}")
+  tab.reload()
+  expect stars_shown(tab) == 18 and heading_of(tab, "Ada") == "200"
 }

@@ -1,0 +1,18 @@
+// The player's progress, as the browser keeps it. Each change is made to the newest saved value,
+// which may be another tab's.
+import storage
+import ./progress { Progress }
+import ./puzzle { Plan, Puzzle }
+import ./round { Round }
+
+live saved = storage.slot("progress", Progress())
+
+pub fn stars_of(puzzle: Puzzle) -> Int { @saved.value.stars_of(puzzle) }
+
+pub fn plan_for(puzzle: Puzzle) -> Plan { @saved.value.plan_for(puzzle) }
+
+pub fn keep_plan(round: Round) { @saved.change(it => it.keep_plan(round)) }
+
+pub fn keep_stars(round: Round) {
+  if round.stars > stars_of(round.puzzle) { @saved.change(it => it.keep_stars(round)) }
+}
