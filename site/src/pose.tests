@@ -13,3 +13,9 @@ test "someone who's let in crosses the mat to the doorway" {
   expect of(run, 0, 5.0).at == Point { x: -7200, y: -9500 }
   expect of(run, 0, 20.0).at == Point { x: -7200, y: -10_300 }
 }
+
+test "someone who sidesteps is drawn on their new line, facing along it" {
+  run = Run(Street {}, [start(0, 2500, 0), start(0, -2500, 180)], 10)
+  expect of(run, 1, 2.5).at == Point { x: 0, y: -2125 } and of(run, 1, 2.5).heading == 180
+  expect of(run, 1, 3.5).at == Point { x: -53, y: -1997 } and of(run, 1, 3.5).heading == 225
+}

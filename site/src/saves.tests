@@ -1,5 +1,6 @@
 import test_tabs { BrowserTab, css, open_tab, wait }
 import ./page_helpers { aim, follow_solution, heading_of, open_crossing, run_to_end }
+import ./puzzles
 
 with test_tabs
 
@@ -102,4 +103,19 @@ test "what an earlier version saved is still read, for every crossing" {
   tab.store(:local, "progress", `{"attempts":{` + attempts.join(",") + "}}")
   tab.reload()
   expect stars_shown(tab) == 18 and heading_of(tab, "Ada") == "200"
+}
+
+test "with several walkers, the stars wait for the last of them, and go to their own crossing" {
+  crossing = puzzles.all[3]
+  run = crossing.run(crossing.solution())
+  (first, last) = (min(run.halt_of(0), run.halt_of(1)), max(run.halt_of(0), run.halt_of(1)))
+  expect first < last
+
+  tab = open_crossing(4)
+  follow_solution(tab, 4)
+  tab.click("Release")
+  tab.type("Moment of the replay", "{last - 1}")
+  expect stars_shown(tab) == 0
+  tab.type("Moment of the replay", "{last}")
+  expect stars_shown(tab) == 3 and tab.count(css("nav [aria-current] .won")) == 3
 }
