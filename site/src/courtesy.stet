@@ -82,6 +82,20 @@ pub fn earliest_threat(walkers: [Walker], me: Size) -> Threat? {
 
   var earliest: Threat? = none
   for other, walker in walkers {
+    // It's the best of those that have been looked at so far.
+    invariant if earliest is some(known) {
+      known.other < other and predicts(walkers, me, known.other, known.ticks)
+    }
+
+    invariant every seen in 0..other {
+      every ticks in 1..=foresight {
+        if predicts(walkers, me, seen, ticks) {
+          earliest is some(known)
+            and (known.ticks < ticks or (known.ticks == ticks and known.other <= seen))
+        }
+      }
+    }
+
     if other == me or walker.is_inside() { continue }
     ticks = ticks_to_collision(walkers[me], walker) else continue
     if earliest is some(known) and known.ticks <= ticks { continue }

@@ -87,7 +87,8 @@ pub spec fn follows(scene: Scene, who: Size, after: Walker) -> Bool {
 
   after.aim.heading == (before.aim.heading + turn).floor_mod(360)
     and after.aim.pace == before.aim.pace
-    and after.position == before.position.plus(stride)
+    and after.position.x == before.position.x + stride.x
+    and after.position.y == before.position.y + stride.y
 }
 
 // Whether someone who was walking in `before` meets just what lies one stride ahead of them.
