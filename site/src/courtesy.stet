@@ -145,12 +145,12 @@ pub fn side_to_step(me: Walker, other: Walker) -> Side {
   is_right_of_approach = approach.cross(other.position.minus(me.position)) > 0
   is_being_overtaken = approach.dot(me.velocity()) < 0
 
-  // The offset is the product of the two numbers whose signs were just tested.
   spec (across, along) =
     (approach.cross(other.position.minus(me.position)), approach.dot(me.velocity()))
+
+  // The offset is the product of the two numbers whose signs were just tested.
   prove passing_offset(me, other) == across * along
   proof sign_of_product(across, along)
-  prove if meet_dead_on(me, other) { across == 0 and along > 0 }
 
   if is_right_of_approach == is_being_overtaken { :right } else { :left }
 }

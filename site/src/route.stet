@@ -1,7 +1,6 @@
 // The lines that people walk, for drawing.
 import ./geometry { Point }
 import ./run { Run }
-import ./scene { follows }
 
 spec fn turns_at(run: Run, who: Size, tick: Size) -> Bool {
   run.scenes[tick].sidestep_of(who) is not none
@@ -30,11 +29,6 @@ pub proof fn is_straight_between_corners(run: Run, who: Size, tick: Size) {
   spec (last, now) = (place_at(run, who, tick - 1), place_at(run, who, tick))
   spec next = place_at(run, who, tick + 1)
   claim next == now or (next.x - now.x == now.x - last.x and next.y - now.y == now.y - last.y)
-
-  // The aim is the same for both strides.
-  spec (before, after) = (run.scenes[tick].walkers[who], run.scenes[tick + 1].walkers[who])
-  prove follows(run.scenes[tick - 1], who, before), follows(run.scenes[tick], who, after)
-  prove after.aim == before.aim
 }
 
 // Where a walker started, each place where they turned, and where they are at the tick `until`.

@@ -103,8 +103,6 @@ pub fn Run.events(self) -> List<Event> {
 
   var events = List<Event>()
   for tick in 0..@last_tick() {
-    invariant every event in events { event.tick < tick }
-
     for who in 0..@finish().size {
       invariant every event in events {
         event.tick < tick or (event.tick == tick and event.sidestep.who < who)

@@ -176,6 +176,5 @@ proof fn mat_is_far_from_road(position: Point, ahead: Point, shop: Shop) {
   require squared_distance(ahead, position) <= 200 * 200
   claim not is_in_road(position)
 
-  prove -mat_radius < ahead.x - shop.x < mat_radius, -mat_radius < ahead.y - shop.y < mat_radius
   prove -200 <= ahead.x - position.x <= 200, -200 <= ahead.y - position.y <= 200
 }
