@@ -40,32 +40,69 @@ and another if your walkers take no more sidesteps than par.
 
 These hold for every street, crowd and plan, in any call that doesn't panic.
 
+On the street:
+
 - A walker responds to the earliest collision that they predict, and among equally early ones, to
   the lowest number. Nobody dodges a collision that isn't predicted. (`courtesy.stet`)
 - A heading changes by 45° at each tick when a collision is predicted, and never otherwise. A pace
   never changes. (`scene.stet`, `run.stet`)
-- A walker goes one stride a tick until a door, a planter or the edge is in the way, and then never
-  moves again. (`scene.stet`, `run.stet`)
-- No door lets in two walkers. It turns someone away only for one who came earlier, or on the same
-  tick with a lower number. (`scene.stet`)
-- The replay's list of sidesteps leaves none out and makes none up, and each names the right person
-  and side. (`run.stet`)
+- Nobody steps toward the side on which the person they're dodging would pass, and two who meet dead
+  on both step right. (`courtesy.stet`, `scene.stet`)
+- A walker goes one stride a tick until a door, a planter or the edge is in the way. They're given
+  that as the reason, and never move again. (`scene.stet`, `run.stet`)
+- A stride is as long as its pace says, less up to 2 mm. None ends in a planter or outside the
+  square. (`walker.stet`, `scene.stet`, with the shapes in `street.stet`)
+- No door lets in two walkers, and a closed one lets in none. An open door turns someone away only
+  for one who came earlier, or on the same tick with a lower number. (`scene.stet`)
+
+In what's reported:
+
+- A plan's run starts your walkers with its aims and the crowd with theirs, on that crossing's
+  street, and lasts as long as its light. (`puzzle.stet`)
+- The list of sidesteps has each one just once, with the right person and side, in order of time and
+  then of number. (`run.stet`)
 - The list of the stranded has just those who are in the road when the light changes, once each.
-  (`run.stet`)
-- A plan sets only your walkers' aims, and can't change how the crowd sets out. (`puzzle.stet`)
-- The stars follow from who's home, who's stranded and the count of sidesteps. (`puzzle.stet`)
+  Nobody who got home is in the road. (`run.stet`, `scene.stet`)
+- The stars follow from how many of your walkers are home, who's stranded, and the sidesteps of all
+  your walkers and no one else. (`puzzle.stet`)
+- A walker's fate has the shop and the very tick at which they went in, or else what stopped them
+  and who had the door. Working it out can't panic. (`fate.stet`)
+- A trail has a corner at each sidestep, and the walker goes straight between them. A forecast names
+  their first sidestep, and is that trail up to two seconds past it. (`route.stet`, `forecast.stet`)
+
+In what's kept:
+
+- A plan can't change while it's released. It has no stars until then, and then just those that it
+  earns. (`round.stet`)
+- Recording stars leaves that crossing with the better of its old stars and the plan's, and changes
+  no other's. Recording a plan changes no stars. (`progress.stet`)
+- Only those two steps write to the browser's storage, and a plan is released only by the code that
+  starts its replay. The compiler checks this for every handler. (`app.stet`)
+
+### Where the proofs stop
+
+- **At the views.** The lists, figures and lines above are proved as values. That the page passes
+  the right ones to its views, and words and draws them rightly, is only tested.
+- **At the browser's storage.** The two calls in `saves.stet` that apply those steps to what's saved
+  are only tested. Stars can still be lost if the storage is cleared or its text is damaged, or if
+  two tabs save within a few milliseconds.
+- **At a panic.** That a plan has an aim for each walker is checked at run time, as are the indexes
+  and sums that the compiler can't prove safe.
 
 ### Only tested
 
-- The geometry that those claims rest on: the stride that a heading and a pace give, and the shapes
-  of the road, the square, the mats and the planters.
-- That the side someone steps to is away from the other, and that two people on their own never bump.
-  Nothing rules that out in a crowd.
-- The order of the replay's list, and counting your walkers' sidesteps for par.
+- That a stride points along its heading, for all 1,080 aims.
+- The side that someone steps to when the other would pass on neither side, as when they're
+  overtaken from straight behind.
+- That two people on their own never bump. Nothing rules that out in a crowd.
 - That each crossing can be won with three stars, and that no heading or pace gets a walker home
   alone. The test tries all 1,080 aims for each walker. Par is the count in a known solution, and
   may not be the least possible.
-- All that the page draws and does: aiming, forecasts, the replay, hints, undo, saving and links.
+- That a saved or shared plan reads back the same, and that the plan on show is for the crossing
+  that's picked.
+- All that the page draws and does: aiming, where people are between ticks, the replay's clock, the
+  moment at which stars are saved, hints, undo and links. `playback.tests` reads back a busy
+  crossing, and `game.tests` plays the page beside a plain model of plans, undo and stars.
 
 ## The code
 
@@ -73,9 +110,9 @@ It's all in site/src. The rules use whole millimeters, so a shared plan plays ou
 
 | | |
 |-|-|
-| The rules | `geometry`, `street`, `walker`, `courtesy`, `scene`, `run`, `puzzle`, and the nine `puzzles` |
-| Worked out for the page | `route`, `forecast`, `pose`, `remarks`, `cast`, `wording`, `plan_text` |
-| The page's state | `game`, `replay`, `hints`, `progress`, `address`, `keys` |
+| The rules | `geometry`, `street`, `walker`, `courtesy`, `scene`, `run`, `puzzle`, the nine `puzzles`, `round`, `progress` |
+| Worked out for the page | `route`, `forecast`, `fate`, `pose`, `remarks`, `cast`, `wording`, `plan_text` |
+| The page's state | `game`, `replay`, `hints`, `saves`, `address`, `keys` |
 | The picture | `board`, `scenery`, `signal`, `figure`, `aiming`, `playback`, `bubble` |
 | Round the picture | `app`, `panel`, `planner`, `legend`, `transport`, `outcome`, `log`, `badge`, `help` |
 
