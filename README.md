@@ -76,8 +76,8 @@ In what's kept:
   earns. (`round.stet`)
 - Recording stars leaves that crossing with the better of its old stars and the plan's, and changes
   no other's. Recording a plan changes no stars. (`progress.stet`)
-- Only those two steps write to the browser's storage, and a plan is released only by the code that
-  starts its replay. The compiler checks this for every handler. (`app.stet`)
+- Nothing but those two steps writes the saved progress, and a plan is released only by the code
+  that starts its replay. The compiler checks this for every handler. (`app.stet`)
 
 ### Where the proofs stop
 

@@ -15,6 +15,10 @@ pub type Round {
   claim every method {
     if old @is_released { @plan == old @plan }
   }
+  // There's only one way to release it, and app.stet says who may use that.
+  claim every method except [release] {
+    if @is_released { old @is_released }
+  }
 
 pub fn Round.new(take puzzle: Puzzle, take plan: Plan) -> Round {
   require plan.size == puzzle.party.size
