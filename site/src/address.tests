@@ -25,6 +25,29 @@ test "looking at a friend's plan doesn't lose your own" {
   expect heading_of(other, "Ada") == "70"
 }
 
+test "comparing a friend's plan with your own, by Undo and Redo, doesn't lose your own" {
+  tab = open_crossing(1)
+  aim(tab, "Ada", "70")
+  tab.visit("/?crossing=1&plan=200.amble")
+  tab.click("Undo")
+  expect heading_of(tab, "Ada") == "70"
+  tab.click("Redo")
+  expect heading_of(tab, "Ada") == "200"
+  tab.reload()
+  expect heading_of(tab, "Ada") == "70"
+}
+
+test "undoing a change to a friend's plan makes your own the saved one again" {
+  tab = open_crossing(1)
+  aim(tab, "Ada", "70")
+  tab.visit("/?crossing=1&plan=200.amble")
+  tab.click("Turn Ada right")
+  tab.click("Undo")
+  expect heading_of(tab, "Ada") == "200"
+  tab.reload()
+  expect heading_of(tab, "Ada") == "70"
+}
+
 test "a broken link opens the first crossing, and says that its plan couldn't be read" {
   tab = open_tab("/?crossing={each("0", "10", "two", "1")}&plan=1.walk-2.walk")
   expect tab.texts(css("h2")) == ["Crossing 1 After You"] and heading_of(tab, "Ada") == "45"
