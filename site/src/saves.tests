@@ -1,3 +1,4 @@
+import json
 import test_tabs { BrowserTab, css, open_tab, wait }
 import ./page_helpers { aim, follow_solution, heading_of, open_crossing, run_to_end }
 import ./puzzles
@@ -118,4 +119,51 @@ test "with several walkers, the stars wait for the last of them, and go to their
   expect stars_shown(tab) == 0
   tab.type("Moment of the replay", "{last}")
   expect stars_shown(tab) == 3 and tab.count(css("nav [aria-current] .won")) == 3
+}
+
+// The rest of these play the fourth crossing at a walk, so a plan is just Ada's and Bo's headings.
+type Move = turn_ada | turn_bo | undo | redo | release_or_adjust | follow_link | reload
+type Moves = List<Move> where it.size <= 10
+
+const link = "/?crossing=4&plan=200.walk-300.walk"
+
+fn make(tab: BrowserTab, move: Move) {
+  match move {
+    :turn_ada => for key in ["1", "shift+right"] { tab.press(key) }
+    :turn_bo => for key in ["2", "shift+right"] { tab.press(key) }
+    :undo => tab.press("ctrl+z")
+    :redo => tab.press("ctrl+shift+z")
+    :release_or_adjust => tab.press("r")
+    :follow_link => tab.visit(link)
+    :reload => tab.reload()
+  }
+}
+
+// This is none during a replay.
+fn plan_shown(tab: BrowserTab) -> Text? {
+  if tab.is_visible("Adjust the plan") { return none }
+
+  "{heading_of(tab, "Ada")} {heading_of(tab, "Bo")}"
+}
+
+fn plan_saved(tab: BrowserTab) -> Text {
+  stored = json.decode<Progress>(tab.stored(:local, "progress") else `{"attempts":{}}`)
+  stored.plan_for(puzzles.all[3]).map(aim => "{aim.heading}").join(" ")
+}
+
+test "what's saved is always the player's own plan, and the one on show if that's theirs" (
+  moves: Moves,
+) {
+  set_time_limit(120s)
+  tab = open_tab(link)
+  var own: List<Text> = [plan_saved(tab)]
+  for move in moves {
+    make(tab, move)
+    if plan_shown(tab) is some(shown) {
+      if move is :turn_ada | :turn_bo { own.push(shown) }
+      if own.has(shown) { expect plan_saved(tab) == shown }
+    }
+
+    expect own.has(plan_saved(tab))
+  }
 }
