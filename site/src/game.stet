@@ -16,14 +16,21 @@ const grip_radius = 1100
 
 pub var puzzle_index: Size = 0
 pub var current = Round(puzzles.all[0], puzzles.all[0].opening_plan())
-var history = undo.History<Plan>.new()
 pub var selected: Size = 0
+
+// This is the plan that's saved. It's also the one on show, unless that came from a link.
+var own_plan = puzzles.all[0].opening_plan()
+
+// Undo and Redo bring back both, so that going back to a link's plan doesn't save it.
+data Version { shown: Plan, own: Plan }
+var history = undo.History<Version>.new()
+live version = Version { shown: @plan, own: @own_plan }
 
 // Where each of the party went the last time that they were released.
 pub var last_trails: List<List<Point>> = []
 
 // While a pointer is aiming, this has its id and the plan as it was before.
-data Drag { pointer: Int, before: Plan }
+data Drag { pointer: Int, before: Version }
 var drag: Drag? = none
 
 pub live puzzle = @current.puzzle
@@ -49,19 +56,20 @@ pub fn open(index: Size) {
   @last_trails = []
   @history.clear()
   @puzzle_index = index
-  @current = Round(puzzles.all[index], saves.plan_for(puzzles.all[index]))
+  @own_plan = saves.plan_for(puzzles.all[index])
+  @current = Round(puzzles.all[index], @own_plan)
 }
 
 // Shows someone else's plan. The player's own stays saved until they change this one.
 pub fn try_out(plan: Plan) {
-  before = @plan
+  before = @version
   @current.set_plan(plan)
-  if @plan != before { @history.record(before) }
+  if @version != before { @history.record(before) }
 }
 
 pub fn set_aim(who: Size, aim: Aim) {
   select(who)
-  before = @plan
+  before = @version
   put_aim(who, aim)
   finish_change(before)
 }
@@ -72,28 +80,33 @@ fn put_aim(who: Size, aim: Aim) {
   @current.set_plan(aimed)
 }
 
-fn finish_change(before: Plan) {
-  if @plan == before { return }
+fn finish_change(before: Version) {
+  if @version == before { return }
 
   @history.record(before)
-  saves.keep_plan(@current)
+  keep(@plan)
+}
+
+fn keep(plan: Plan) {
+  @own_plan = plan
+  saves.keep_plan(@puzzle, plan)
 }
 
 pub fn undo_change() {
   end_drag()
-  var earlier = copy @plan
+  var earlier = copy @version
   if not @is_released and @history.undo(edit earlier) { restore(earlier) }
 }
 
 pub fn redo_change() {
   end_drag()
-  var later = copy @plan
+  var later = copy @version
   if not @is_released and @history.redo(edit later) { restore(later) }
 }
 
-fn restore(plan: Plan) {
-  @current.set_plan(plan)
-  saves.keep_plan(@current)
+fn restore(version: Version) {
+  @current.set_plan(version.shown)
+  keep(version.own)
 }
 
 pub fn release() {
@@ -133,7 +146,7 @@ fn reach(who: Size, point: Point) -> Int {
 pub fn start_drag(pointer: Int, point: Point) {
   if @is_released or @drag is not none { return }
 
-  @drag = Drag { pointer, before: @plan }
+  @drag = Drag { pointer, before: @version }
   nearest = List.filled_by(@plan.size, who => who).min_by(who => reach(who, point))
   if nearest is some(who) and reach(who, point) < grip_radius {
     @selected = who
@@ -156,5 +169,5 @@ pub fn end_drag() {
 }
 
 pub fn cancel_drag() {
-  if @drag.take() is some(drag) { @current.set_plan(drag.before) }
+  if @drag.take() is some(drag) { @current.set_plan(drag.before.shown) }
 }

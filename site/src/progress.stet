@@ -41,8 +41,8 @@ pub fn Progress.plan_for(self, puzzle: Puzzle) -> Plan {
   plan_text.parse(attempt.plan, puzzle.party.size) else puzzle.opening_plan()
 }
 
-pub fn Progress.keep_plan(edit self, round: Round) {
-  @attempts.get_or_insert(round.puzzle.title, Attempt {}).plan = plan_text.write(round.plan)
+pub fn Progress.keep_plan(edit self, puzzle: Puzzle, plan: Plan) {
+  @attempts.get_or_insert(puzzle.title, Attempt {}).plan = plan_text.write(plan)
 }
 
 pub fn Progress.keep_stars(edit self, round: Round) {

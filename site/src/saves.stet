@@ -11,7 +11,7 @@ pub fn stars_of(puzzle: Puzzle) -> Int { @saved.value.stars_of(puzzle) }
 
 pub fn plan_for(puzzle: Puzzle) -> Plan { @saved.value.plan_for(puzzle) }
 
-pub fn keep_plan(round: Round) { @saved.change(it => it.keep_plan(round)) }
+pub fn keep_plan(puzzle: Puzzle, plan: Plan) { @saved.change(it => it.keep_plan(puzzle, plan)) }
 
 pub fn keep_stars(round: Round) {
   if round.stars > stars_of(round.puzzle) { @saved.change(it => it.keep_stars(round)) }
