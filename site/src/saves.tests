@@ -49,6 +49,26 @@ test "two tabs that play different crossings keep each other's work" {
   expect heading_of(second, "Ada") == "70"
 }
 
+test "two tabs that play the same crossing keep each other's work" {
+  (first, second) = (open_crossing(4), open_crossing(4))
+  aim(first, "Ada", "119")
+  aim(second, "Bo", "102")
+  first.reload()
+  expect heading_of(first, "Ada") == "119" and heading_of(first, "Bo") == "102"
+}
+
+test "Undo in a tab that was left behind takes back only the latest change, and Redo restores it" {
+  (first, second) = (open_crossing(1), open_crossing(1))
+  aim(first, "Ada", "10")
+  aim(second, "Ada", "70")
+  second.close()
+  first.click("Undo")
+  expect heading_of(first, "Ada") == "10"
+  first.click("Redo")
+  first.reload()
+  expect heading_of(first, "Ada") == "70"
+}
+
 test "saved text that makes no sense is treated as a fresh start" {
   tab = open_tab("/")
   tab.store(
