@@ -187,3 +187,22 @@ test "what's saved is always the player's own plan, and the one on show if that'
     expect own.has(plan_saved(tab))
   }
 }
+
+type TabMoves = List<(Bool, Move)> where it.size <= 8
+
+test "each tab plans from what's saved or from a link, and only a change of plan saves one" (
+  moves: TabMoves,
+) {
+  set_time_limit(120s)
+  tabs = [open_tab("/?crossing=4"), open_tab("/?crossing=4")]
+  for (is_second, move) in moves {
+    mover = tabs[if is_second { 1 } else { 0 }]
+    before = plan_saved(mover)
+    make(mover, move)
+    after = plan_saved(mover)
+    if move is :release_or_adjust | :follow_link | :reload { expect after == before }
+    for tab in tabs {
+      if plan_shown(tab) is some(shown) { expect shown == after or shown == "200 300" }
+    }
+  }
+}
