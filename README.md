@@ -9,6 +9,9 @@ dashed line runs to just past their first sidestep. Afterward you can go back an
 replay, which lists who gave way to whom. Each walker has a hint, the link button shares a plan, and
 **?** at the top has the rules and the keys. Plans and stars are kept in your browser.
 
+Each crossing has one saved plan, which all your tabs show. Undo goes back through its changes,
+whichever tab made them. A plan from a link replaces yours only if you change it.
+
     stet run --watch    # serves it at http://127.0.0.1:8080
     stet test           # runs the tests, which need Node 22.15 or later, and Chromium
     stet prove          # proves the claims

@@ -67,6 +67,22 @@ pub fn try_out(plan: Plan) {
   if @version != before { @history.record(before) }
 }
 
+live saved_plan = saves.plan_for(@puzzle)
+
+// A plan that another tab saves is shown here too, so that the next change builds on it. It's a
+// step in the history, since the plan that it replaces may now be nowhere else.
+task follow_other_tabs {
+  run while not @is_released
+  restart on @saved_plan
+
+  if @saved_plan == @own_plan { return }
+
+  cancel_drag()
+  @history.record(@version)
+  @own_plan = @saved_plan
+  @current.set_plan(@own_plan)
+}
+
 pub fn set_aim(who: Size, aim: Aim) {
   select(who)
   before = @version

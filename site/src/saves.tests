@@ -69,6 +69,37 @@ test "Undo in a tab that was left behind takes back only the latest change, and 
   expect heading_of(first, "Ada") == "70"
 }
 
+test "a replay keeps its plan and its stars, and another tab's plan is shown once it's left" {
+  (first, second) = (open_crossing(1), open_crossing(1))
+  aim(first, "Ada", "70")
+  first.click("Release")
+  aim(second, "Ada", "10")
+  first.click("Skip to the end")
+  expect stars_shown(first) == 3
+  first.click("Adjust the plan")
+  expect heading_of(first, "Ada") == "10"
+  first.click("Undo")
+  expect heading_of(first, "Ada") == "70" and heading_of(second, "Ada") == "70"
+}
+
+test "another tab's stars and other crossings leave a link's plan on show" {
+  (linked, other) = (open_tab("/?crossing=1&plan=200.amble"), open_crossing(2))
+  follow_solution(other, 2)
+  run_to_end(other)
+  expect stars_shown(linked) == 3 and heading_of(linked, "Ada") == "200"
+}
+
+test "a plan that can't be saved stays on show, and the player is told" {
+  tab = open_crossing(1)
+  aim(tab, "Ada", "10")
+  tab.set_storage_full(true)
+  aim(tab, "Ada", "115")
+  run_to_end(tab)
+  tab.click("Adjust the plan")
+  expect heading_of(tab, "Ada") == "115"
+  expect tab.is_visible("Your changes couldn't be saved on this device.")
+}
+
 test "saved text that makes no sense is treated as a fresh start" {
   tab = open_tab("/")
   tab.store(
@@ -108,6 +139,8 @@ test "a worse win doesn't lower the stars, even from a tab that was opened befor
   aim(first, "Ada", "70")
   run_to_end(first)
   second.click("Adjust the plan")
+  second.click("Undo")
+  expect heading_of(second, "Ada") == "115"
   run_to_end(second)
   expect second.count(css(".stars .earned")) == 1
   second.reload()
