@@ -53,3 +53,9 @@ test "a broken link opens the first crossing, and says that its plan couldn't be
   expect tab.texts(css("h2")) == ["Crossing 1 After You"] and heading_of(tab, "Ada") == "45"
   expect tab.is_visible("The plan in that link couldn't be read.")
 }
+
+test "a plan for a crossing that doesn't exist isn't shown on another" {
+  tab = open_tab("/?crossing=10&plan=318.hurry")
+  expect tab.texts(css("h2")) == ["Crossing 1 After You"] and heading_of(tab, "Ada") == "45"
+  expect tab.is_visible("The plan in that link couldn't be read.")
+}
