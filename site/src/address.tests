@@ -59,3 +59,22 @@ test "a plan for a crossing that doesn't exist isn't shown on another" {
   expect tab.texts(css("h2")) == ["Crossing 1 After You"] and heading_of(tab, "Ada") == "45"
   expect tab.is_visible("The plan in that link couldn't be read.")
 }
+
+test "a link's plan is shown just when the link names a crossing with that many walkers" {
+  (query, crossing, walkers) = each(
+    ("crossing=1&", 1, 1),
+    ("crossing=4&", 4, 2),
+    ("crossing=9&", 9, 3),
+    ("crossing=0&", 1, 0),
+    ("crossing=10&", 1, 0),
+    ("crossing=two&", 1, 0),
+    ("crossing=&", 1, 0),
+    ("", 1, 0),
+  )
+  aims = each(1..=3)
+  tab = open_tab("/?{query}plan={List.filled(aims, "200.amble").join("-")}")
+  fits = aims == walkers
+  expect tab.address() == "/?crossing={crossing}" and (heading_of(tab, "Ada") == "200") == fits
+  expect tab.is_visible("This is the plan from your link. Release it to see how it goes.") == fits
+  expect tab.is_visible("The plan in that link couldn't be read.") == not fits
+}
