@@ -13,10 +13,10 @@ pub fn open(index: Size) {
 }
 
 pub fn arrive() {
-  shared = router.query("plan")
-  open(linked_puzzle() else first_unsolved())
+  (linked, shared) = (linked_puzzle(), router.query("plan"))
+  open(linked else first_unsolved())
   text = shared else return
-  if plan_text.parse(text, game.plan.size) is some(plan) {
+  if linked is not none and plan_text.parse(text, game.plan.size) is some(plan) {
     game.try_out(plan)
     toasts.show("This is the plan from your link. Release it to see how it goes.")
   } else {
