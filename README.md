@@ -19,6 +19,21 @@ whichever tab made them. A plan from a link replaces yours only if you change it
 
 It's written in Stet, whose pages are experimental. It has only been tried in Chromium.
 
+## Questions for the owner
+
+- **Should a winning plan be kept apart from the latest one?** Today any change replaces it, as do
+  **Show me** and a change to a link's plan. Undo brings it back only until you reload or press a
+  crossing's number, even that of the open one. The stars stay.
+- **Should a win with a link's plan save that plan?** Today it saves the stars alone, and a reload
+  shows your own plan again.
+- **Should people be kept from overlapping, and from circling?** Someone who's hemmed in by people
+  who have stopped can go round and round (`?crossing=3&plan=303.amble`, from 13 s), or walk into
+  one of them (`?crossing=9&plan=180.amble-256.hurry-77.walk`, at 15.8 s). Both follow from the
+  rule as it's given, and another rule would mean checking all nine solutions again.
+- **Should each crossing be saved by itself?** Today one damaged entry makes the whole game start
+  afresh, with no warning, though the old text is kept under `progress.unread`. And of two tabs that
+  save within a few milliseconds, one loses its change.
+
 ## Where the brief was silent
 
 - **A door isn't reserved.** It takes whoever comes first, even a stranger. There are as many open
@@ -79,8 +94,8 @@ In what's kept:
   earns. (`round.stet`)
 - Recording stars leaves that crossing with the better of its old stars and the plan's, and changes
   no other's. Recording a plan changes no stars. (`progress.stet`)
-- Nothing but those two steps writes the saved progress, and a plan is released only by the code
-  that starts its replay. The compiler checks this for every handler. (`app.stet`)
+- Only `saves.stet` writes to the browser's storage, and a plan is released only by the code that
+  starts its replay. The compiler checks this for every handler. (`app.stet`)
 
 ### Where the proofs stop
 
@@ -89,6 +104,10 @@ In what's kept:
 - **At the browser's storage.** The two calls in `saves.stet` that apply those steps to what's saved
   are only tested. Stars can still be lost if the storage is cleared or its text is damaged, or if
   two tabs save within a few milliseconds.
+- **At saved plans.** No claim says which plan is saved, or that it's kept through Undo, a link or
+  another tab's changes. `saves.tests` tries those in random orders.
+- **At the measurements.** The claims take their sizes from the code, such as the 1.3 m, the second
+  of foresight and the width of a road or a mat. Only tests would notice if one changed.
 - **At a panic.** That a plan has an aim for each walker is checked at run time, as are the indexes
   and sums that the compiler can't prove safe.
 
@@ -97,7 +116,7 @@ In what's kept:
 - That a stride points along its heading, for all 1,080 aims.
 - The side that someone steps to when the other would pass on neither side, as when they're
   overtaken from straight behind.
-- That two people on their own never bump. Nothing rules that out in a crowd.
+- That two people on their own never bump. In a crowd they sometimes do.
 - That each crossing can be won with three stars, and that no heading or pace gets a walker home
   alone. The test tries all 1,080 aims for each walker. Par is the count in a known solution, and
   may not be the least possible.
