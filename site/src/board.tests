@@ -1,5 +1,6 @@
-import test_tabs { css }
-import ./page_helpers { heading_of, open_crossing, point_to }
+import test_tabs { css, open_tab }
+import ./page_helpers { aim, heading_of, open_crossing, point_to }
+import ./puzzles
 
 with test_tabs
 
@@ -40,4 +41,25 @@ test "a second finger is ignored, and an interrupted touch puts the aim back" {
   expect heading_of(tab, "Ada") == "90"
   tab.cancel_touch()
   expect heading_of(tab, "Ada") == "45"
+}
+
+test "an interrupted touch puts a link's plan back, and saves nothing over your own" {
+  tab = open_tab("/?crossing=1&plan=200.amble")
+  tab.finger_down(css("#board"), 8000, 6500)
+  expect heading_of(tab, "Ada") == "90"
+  tab.cancel_touch()
+  expect heading_of(tab, "Ada") == "200" and tab.stored(:local, "progress") is none
+  tab.reload()
+  expect heading_of(tab, "Ada") == "45"
+}
+
+test "however a touch ends, it doesn't bring back a plan that another tab changed meanwhile" {
+  (first, second) = (open_crossing(4), open_crossing(4))
+  first.finger_down(css("#board"), 8000, F64(puzzles.all[3].party[0].position.y))
+  expect heading_of(first, "Ada") == "90"
+  aim(second, "Bo", "102")
+  each(first.cancel_touch(), first.finger_up())
+  first.click("Turn Ada right")
+  first.reload()
+  expect heading_of(first, "Ada") == "134" and heading_of(first, "Bo") == "102"
 }
