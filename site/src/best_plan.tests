@@ -47,3 +47,94 @@ test "a win with a link's plan is kept as the best, and leaves the latest plan a
   tab.click("My best plan")
   expect heading_of(tab, "Ada") == "318" and pace_shown(tab) == "Hurry"
 }
+
+// How some headings turn out on the first crossing, at a walk. The last two tie.
+table Try | heading: Int | stars: Int | sidesteps: Int {
+  lost    | 10           | 0          | 0
+  clumsy  | 66           | 1          | 3
+  neater  | 115          | 1          | 2
+  perfect | 70           | 3          | 1
+  as_good | 72           | 3          | 1
+}
+
+type Move = play(Try) | play_link(Try) | start(Try) | finish | undo | use_best | reload
+type Moves = List<(Bool, Move)> where it.size <= 6
+
+// The first of the wins that have the most stars, and of those, the fewest sidesteps.
+fn best_of(finished: [Try]) -> Try? {
+  finished.filter(done => done.stars > 0).sorted_by(done => (-done.stars, done.sidesteps)).first()
+}
+
+fn expect_best_is_kept(moves: [(Bool, Move)]) {
+  tabs = [open_tab("/?crossing=1"), open_tab("/?crossing=1")]
+  var paused: List<Try?> = [none, none], finished = List<Try>()
+  for (is_second, move) in moves {
+    mover = if is_second { 1 } else { 0 }
+    tab = tabs[mover]
+    if paused[mover].take() is some(started) {
+      if move is :finish {
+        tab.click("Skip to the end")
+        finished.push(started)
+      }
+
+      tab.click("Adjust the plan")
+    }
+
+    match move {
+      :play(tried) => {
+        play_at(tab, tried.heading)
+        finished.push(tried)
+      }
+      :play_link(tried) => {
+        tab.visit("/?crossing=1&plan={tried.heading}.walk")
+        run_to_end(tab)
+        tab.click("Adjust the plan")
+        finished.push(tried)
+      }
+      :start(tried) => {
+        aim(tab, "Ada", "{tried.heading}")
+        tab.click("Release")
+        tab.click("Pause")
+        paused[mover] = tried
+      }
+      :finish => {}
+      :undo => tab.press("ctrl+z")
+      :use_best => if best_of(finished) is some(best) { expect_to_get_back(tab, best) }
+      :reload => tab.reload()
+    }
+
+    wanted = best_of(finished)
+      .map(best => "{best.stars.with_noun("star")}, {best.sidesteps.with_noun("sidestep")}")
+    for at, other in tabs {
+      expect offer(other) == if paused[at] is none { wanted } else { none }
+    }
+  }
+
+  if best_of(finished) is some(best) {
+    tabs[0].reload()
+    expect_to_get_back(tabs[0], best)
+  }
+}
+
+fn expect_to_get_back(tab: BrowserTab, best: Try) {
+  tab.click("My best plan")
+  expect heading_of(tab, "Ada") == "{best.heading}"
+}
+
+test "whatever is done in two tabs, both offer the best plan that has won in either" (
+  moves: Moves,
+) {
+  set_time_limit(120s)
+  expect_best_is_kept(moves)
+}
+
+test "more stars or fewer sidesteps replace the best plan, and a tie doesn't" {
+  wins: List<Try> = [:clumsy, :neater, :clumsy, :perfect, :as_good]
+  count = each(1..=5)
+  expect best_of(wins[..count])?.heading == [66, 115, 115, 70, 70][count - 1]
+  expect_best_is_kept(wins[..count].map(tried => (false, Move.play(tried))))
+}
+
+test "a replay that was paused doesn't replace a better win from another tab" {
+  expect_best_is_kept([(false, :start(:neater)), (true, :play(:perfect)), (false, :finish)])
+}
