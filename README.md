@@ -9,8 +9,13 @@ dashed line runs to just past their first sidestep. Afterward you can go back an
 replay, which lists who gave way to whom. Each walker has a hint, the link button shares a plan, and
 **?** at the top has the rules and the keys. Plans and stars are kept in your browser.
 
-Each crossing has one saved plan, which all your tabs show. Undo goes back through its changes,
+Each crossing saves your latest plan, which all your tabs show. Undo goes back through its changes,
 whichever tab made them. A plan from a link replaces yours only if you change it.
+
+It also keeps your best plan: the win with the most stars, then the fewest sidesteps by your walkers,
+and on a tie the earlier one. A win counts when its stars are awarded, even with a link's plan, and
+leaves your latest plan alone. **My best plan** makes it your latest, as one step that Undo takes
+back. Stars from before best plans were kept stay as they are, with no best plan until the next win.
 
     stet run --watch    # serves it at http://127.0.0.1:8080
     stet test           # runs the tests, which need Node 22.15 or later, and Chromium
@@ -21,11 +26,6 @@ It's written in Stet, whose pages are experimental. It has only been tried in Ch
 
 ## Questions for the owner
 
-- **Should a winning plan be kept apart from the latest one?** Today any change replaces it, as do
-  **Show me** and a change to a link's plan. Undo brings it back only until you reload or press a
-  crossing's number, even that of the open one. The stars stay.
-- **Should a win with a link's plan save that plan?** Today it saves the stars alone, and a reload
-  shows your own plan again.
 - **Should people be kept from overlapping, and from circling?** Someone who's hemmed in by people
   who have stopped can go round and round (`?crossing=3&plan=303.amble`, from 13 s), or walk into
   one of them (`?crossing=9&plan=180.amble-256.hurry-77.walk`, at 15.8 s). Both follow from the
@@ -132,7 +132,7 @@ It's all in site/src. The rules use whole millimeters, so a shared plan plays ou
 
 | | |
 |-|-|
-| The rules | `geometry`, `street`, `walker`, `courtesy`, `scene`, `run`, `puzzle`, the nine `puzzles`, `round`, `progress` |
+| The rules | `geometry`, `street`, `walker`, `courtesy`, `scene`, `run`, `puzzle`, the nine `puzzles`, `round`, `win`, `progress` |
 | Worked out for the page | `route`, `forecast`, `fate`, `pose`, `remarks`, `cast`, `wording`, `plan_text` |
 | The page's state | `game`, `replay`, `hints`, `saves`, `address`, `keys` |
 | The picture | `board`, `scenery`, `signal`, `figure`, `aiming`, `playback`, `bubble` |

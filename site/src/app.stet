@@ -17,7 +17,7 @@ import ./saves
 claim never uses round.Round.release except [replay.release]
 
 // Nothing is saved but by these two, which go through the methods of Progress.
-claim never uses Storage.set except [saves.keep_plan, saves.keep_stars]
+claim never uses Storage.set except [saves.keep_plan, saves.keep_win]
 
 task arrive { address.arrive() }
 

@@ -1,6 +1,7 @@
 // The best plan that's kept for each crossing, as the page offers it.
 import test_tabs { BrowserTab, css, open_tab }
-import ./page_helpers { aim, heading_of, open_crossing, run_to_end }
+import ./page_helpers { aim, follow_solution, heading_of, open_crossing, run_to_end }
+import ./puzzles
 
 with test_tabs
 
@@ -137,4 +138,72 @@ test "more stars or fewer sidesteps replace the best plan, and a tie doesn't" {
 
 test "a replay that was paused doesn't replace a better win from another tab" {
   expect_best_is_kept([(false, :start(:neater)), (true, :play(:perfect)), (false, :finish)])
+}
+
+test "a save from before best plans has none until the next win, and keeps its stars" {
+  tab = open_crossing(1)
+  tab.store(:local, "progress", `{"attempts":{"After You":{"plan":"10.walk","stars":3}}}`)
+  tab.reload()
+  expect heading_of(tab, "Ada") == "10"
+    and offer(tab) is none
+    and tab.count(css("[data-kind]")) == 0
+  play_at(tab, 115)
+  aim(tab, "Ada", "10")
+  expect tab.count(css("nav .won")) == 3 and offer(tab) == "1 star, 2 sidesteps"
+  expect_to_get_back(tab, :neater)
+}
+
+test "My best plan saves a plan that's on show from a link, and Undo saves your own again" {
+  tab = open_crossing(1)
+  aim(tab, "Ada", "10")
+  tab.visit("/?crossing=1&plan=70.walk")
+  run_to_end(tab)
+  tab.click("Adjust the plan")
+
+  // The second press changes nothing, so it isn't a step.
+  for _ in 0..2 { tab.click("My best plan") }
+
+  expect heading_of(open_crossing(1), "Ada") == "70"
+  tab.click("Undo")
+  expect heading_of(tab, "Ada") == "70" and heading_of(open_crossing(1), "Ada") == "10"
+}
+
+test "a best plan is kept at the moment of its stars, for its own crossing and whole party" {
+  (tab, other) = (open_crossing(4), open_crossing(4))
+  follow_solution(tab, 4)
+  crossing = puzzles.all[3]
+  run = crossing.run(crossing.solution())
+  last = max(run.halt_of(0), run.halt_of(1))
+  tab.click("Release")
+  tab.type("Moment of the replay", "{last - 1}")
+  expect offer(other) is none
+  tab.type("Moment of the replay", "{last}")
+  expect offer(other) == "3 stars, {crossing.par} sidesteps"
+
+  for name in ["Ada", "Bo"] { aim(other, name, "0") }
+
+  other.click("My best plan")
+  expect heading_of(other, "Ada") == "119" and heading_of(other, "Bo") == "102"
+  other.click("Crossing 1")
+  expect offer(other) is none
+}
+
+test "a win doesn't replace a better one that this tab hasn't heard of" {
+  tab = open_crossing(1)
+  aim(tab, "Ada", "115")
+  tab.click("Release")
+  better = `{"attempts":{"After You":{"plan":"115.walk","stars":3,"best":"70.walk"}}}`
+  tab.store(:local, "progress", better, is_heard: false)
+  tab.click("Skip to the end")
+  tab.reload()
+  expect_to_get_back(tab, :perfect)
+}
+
+test "a saved best plan that doesn't win isn't offered, and any win replaces it" {
+  tab = open_crossing(1)
+  tab.store(:local, "progress", `{"attempts":{"After You":{"stars":3,"best":"10.walk"}}}`)
+  tab.reload()
+  expect offer(tab) is none
+  play_at(tab, 66)
+  expect offer(tab) == "1 star, 3 sidesteps"
 }

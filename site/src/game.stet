@@ -38,6 +38,7 @@ pub live plan = @current.plan
 pub live is_released = @current.is_released
 pub live can_undo = @history.can_undo()
 pub live can_redo = @history.can_redo()
+pub live best_win = saves.best_for(@puzzle)
 pub live run = @puzzle.run(@plan)
 pub live events = @run.events()
 pub live verdict = @puzzle.judge(@run)
@@ -123,6 +124,17 @@ pub fn redo_change() {
 fn restore(version: Version) {
   @current.set_plan(version.shown)
   keep(version.own)
+}
+
+// This saves the best plan even if it's already on show, as a link's.
+pub fn use_best_plan() {
+  end_drag()
+  best = @best_win else return
+  wanted = Version { shown: best.plan, own: best.plan }
+  if @is_released or @version == wanted { return }
+
+  @history.record(@version)
+  restore(wanted)
 }
 
 pub fn release() {

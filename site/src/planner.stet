@@ -21,6 +21,14 @@ pub view Planner() {
     </button>
     <span>"Par: {game.puzzle.par.with_noun("sidestep")}"</span>
   </div>
+  if game.best_win is some(best) {
+    <div class="best">
+      <button class="small" on.click={game.use_best_plan()}>
+        <Icon name={icons.star}/> "My best plan"
+      </button>
+      <span>"{best.stars.with_noun("star")}, {best.sidesteps.with_noun("sidestep")}"</span>
+    </div>
+  }
   <Legend/>
 }
 

@@ -1,12 +1,14 @@
-// What's remembered of each puzzle: the latest plan, and the most stars won.
+// What's remembered of each puzzle: the latest plan, the most stars won, and the best plan.
 import json { Json }
 import ./plan_text
 import ./puzzle { Plan, Puzzle }
 import ./round { Round }
+import ./win { Win }
 
 type StarCount = Int where 0 <= it <= 3
 
-data Attempt { plan: Text = "", stars: StarCount = 0 }
+// The stars may be from before best plans were kept, so they can be more than the best plan's.
+data Attempt { plan: Text = "", stars: StarCount = 0, best: Text? = none }
 Attempt is Json
 
 // The key is the puzzle's title, so that puzzles can be added or put in another order.
@@ -15,7 +17,7 @@ pub type Progress { attempts: Map<Text, Attempt> = Map() }
   claim every method {
     every title: Text { stars_at(self, title) >= stars_at(old self, title) }
   }
-  claim every method except [keep_stars] {
+  claim every method except [keep_win] {
     every title: Text { stars_at(self, title) == stars_at(old self, title) }
   }
 
@@ -41,17 +43,28 @@ pub fn Progress.plan_for(self, puzzle: Puzzle) -> Plan {
   plan_text.parse(attempt.plan, puzzle.party.size) else puzzle.opening_plan()
 }
 
+// The plan is played again for its figures, so whatever was saved, they're true and it wins.
+pub fn Progress.best_for(self, puzzle: Puzzle) -> Win? {
+  text = try @attempts.get(puzzle.title)?.best
+  win.of(puzzle, try plan_text.parse(text, puzzle.party.size))
+}
+
 pub fn Progress.keep_plan(edit self, puzzle: Puzzle, plan: Plan) {
   @attempts.get_or_insert(puzzle.title, Attempt {}).plan = plan_text.write(plan)
 }
 
-pub fn Progress.keep_stars(edit self, round: Round) {
+pub fn Progress.keep_win(edit self, round: Round) {
   // The round's own puzzle has the better of its old stars and the round's. No other's change.
   claim every title: Text {
     earned = if title == round.puzzle.title { round.stars } else { 0 }
     stars_at(self, title) == max(stars_at(old self, title), earned)
   }
 
+  if not round.is_released { return }
+
+  won = win.of(round.puzzle, round.plan) else return
+  is_best = @best_for(round.puzzle).map(best => won.beats(best)) else true
   edit attempt = @attempts.get_or_insert(round.puzzle.title, Attempt {})
   attempt.stars = max(attempt.stars, round.stars)
+  if is_best { attempt.best = plan_text.write(round.plan) }
 }

@@ -11,6 +11,9 @@ pub var is_slow = false
 // Once the light has changed, the outcome stays on show while the player looks back.
 pub var has_finished = false
 
+// A win is saved once, when the replay first shows that the last of the party has stopped.
+var is_judged = false
+
 pub live tick: Size = @time.floor().to_int_clamped(0, game.run.last_tick())
 pub live is_at_end = @tick == game.run.last_tick()
 
@@ -29,6 +32,7 @@ pub fn release() {
   game.release()
   @time = 0.0
   @has_finished = false
+  @is_judged = false
   @is_playing = true
 }
 
@@ -47,7 +51,11 @@ pub fn seek(to: Int) {
 
 fn move_to(ticks: F64) {
   @time = ticks.clamp(0.0, F64(game.run.last_tick()))
-  if @tick >= @party_halt { saves.keep_stars(game.current) }
+  if @tick >= @party_halt and not @is_judged {
+    @is_judged = true
+    saves.keep_win(game.current)
+  }
+
   if @is_at_end {
     @is_playing = false
     @has_finished = true
