@@ -1,18 +1,35 @@
-// The page is played beside a plain model of its plans, its undo and its saved stars.
+// The page is played beside a plain model of its plans, its undo, its stars and its best plans.
 import test_tabs { BrowserTab, css, open_tab, role }
 import ./page_helpers { heading_of }
 
-type Step = solve | turn | undo | redo | release_or_adjust | skip_to_end | switch_crossing | reload
+type Step =
+  | solve
+  | turn
+  | undo
+  | redo
+  | use_best
+  | release_or_adjust
+  | skip_to_end
+  | switch_crossing
+  | reload
+
 type Steps = List<Step> where it.size <= 12
+
+data Won { aim: Aim, stars: Int, sidesteps: Int }
 
 // These are the first two crossings, which have one walker each.
 data Model {
   open: Size = 0,
   aims: List<Aim> = [puzzles.all[0].opening_plan()[0], puzzles.all[1].opening_plan()[0]],
   stars: List<Int> = [0, 0],
+  wins: List<List<Won>> = [[], []],
   undone: List<Aim> = [],
   earlier: List<Aim> = [],
   is_released: Bool = false,
+}
+
+fn Model.best(self) -> Won? {
+  @wins[@open].sorted_by(won => (-won.stars, won.sidesteps)).first()
 }
 
 fn Model.change(edit self, aim: Aim) {
@@ -36,13 +53,18 @@ fn Model.step(edit self, step: Step) {
       @earlier.push(aim)
       @aims[@open] = after
     }
+    :use_best => if @best() is some(won) { @change(won.aim) }
     :release_or_adjust => @is_released = not @is_released
     :skip_to_end => {
       @is_released = true
-      @stars[@open] = max(@stars[@open], crossing.judge(crossing.run([aim])).stars.size)
+      judged = crossing.judge(crossing.run([aim]))
+      @stars[@open] = max(@stars[@open], judged.stars.size)
+      if judged.home_count == 1 {
+        @wins[@open].push(Won { aim, stars: judged.stars.size, sidesteps: judged.sidesteps })
+      }
     }
-    :switch_crossing => self = Model { open: 1 - @open, aims: @aims, stars: @stars }
-    :reload => self = Model { open: @open, aims: @aims, stars: @stars }
+    :switch_crossing => self = Model { open: 1 - @open, aims: @aims, stars: @stars, wins: @wins }
+    :reload => self = Model { open: @open, aims: @aims, stars: @stars, wins: @wins }
   }
 }
 
@@ -56,6 +78,7 @@ fn play(tab: BrowserTab, step: Step, model: Model) {
     :turn => tab.press(if model.is_released { "right" } else { "shift+right" })
     :undo => tab.press("ctrl+z")
     :redo => tab.press("ctrl+shift+z")
+    :use_best => if tab.is_visible("My best plan") { tab.click("My best plan") }
     :release_or_adjust => tab.press("r")
     :skip_to_end => {
       if not model.is_released { tab.click("Release") }
@@ -84,6 +107,7 @@ fn expect_agreement(steps: [Step]) {
     expect tab.texts(css(".segmented [aria-pressed=true]")) == [aim.pace.label]
     expect tab.is_disabled("Undo") == model.earlier.is_empty()
     expect tab.is_disabled("Redo") == model.undone.is_empty()
+    expect tab.is_visible("My best plan") == (model.best() is not none)
   }
 }
 
@@ -96,5 +120,14 @@ test "an undo or a redo is saved, and does nothing during a replay" with test_ta
   expect_agreement([
     :solve, :turn, :undo, :skip_to_end, :undo, :redo, :turn, :release_or_adjust, :reload, :turn,
     :undo, :redo, :reload, :switch_crossing, :solve, :release_or_adjust, :switch_crossing,
+  ])
+}
+
+test "each crossing has its own best plan, and going back to it is a step like any other"
+    with test_tabs {
+  expect_agreement([
+    :turn, :turn, :skip_to_end, :release_or_adjust, :solve, :use_best, :undo, :skip_to_end,
+    :switch_crossing, :solve, :skip_to_end, :switch_crossing, :turn, :turn, :undo, :use_best, :redo,
+    :undo, :reload, :use_best, :switch_crossing, :turn, :use_best,
   ])
 }
