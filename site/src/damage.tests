@@ -1,6 +1,9 @@
 // What the page does with saved text that has been damaged.
 import test_tabs { BrowserTab, css, open_blank_tab }
 import ./page_helpers { aim, heading_of }
+import ./plan_text
+import ./puzzle { Puzzle }
+import ./puzzles
 
 with test_tabs
 
@@ -46,4 +49,82 @@ test "if none of the text can be read, the game starts afresh and says so" {
   expect stars_of(tab, 1) == 0 and heading_of(tab, "Ada") == "45"
   aim(tab, "Ada", "10")
   expect tab.stored(:local, "progress.unread") == saved
+}
+
+// The last four leave the whole text unreadable as JSON.
+type Harm =
+  | too_many_stars
+  | stars_as_text
+  | not_an_object
+  | lost_quote
+  | lost_brace
+  | cut_short
+  | emptied
+
+type Harms = List<(CrossingIndex, Harm)> where it.size <= 3
+type CrossingIndex = Int where 0 <= it < 9
+
+fn sound_entry(puzzle: Puzzle) -> Text {
+  (latest, best) = (plan_text.write(puzzle.opening_plan()), plan_text.write(puzzle.solution()))
+  `{"plan":"` + latest.replace("walk", "amble") + `","stars":3,"best":"` + best + `"}`
+}
+
+fn harmed(entry: Str, harm: Harm) -> Text {
+  match harm {
+    :too_many_stars => entry.replace(":3", ":4")
+    :stars_as_text => entry.replace(":3", `:"three"`)
+    :not_an_object => "[{entry}]"
+    :lost_quote => entry.replace(`"plan"`, `"plan`)
+    :lost_brace => entry.replace("\}", ",")
+    :cut_short => entry.first_bytes(12)
+    :emptied => ""
+  }
+}
+
+// All nine crossings have been won, and then some of their entries are harmed.
+fn expect_only_these_are_lost(harms: [(CrossingIndex, Harm)], played: CrossingIndex) {
+  harm_at = Map.of(harms, ((at, harm)) => (Int(at), harm))
+  var entries = List<Text>(), lost = List<Text>()
+  for at, puzzle in puzzles.all {
+    entry = harm_at.get(at).map(harm => harmed(sound_entry(puzzle), harm))
+    entries.push("\"{puzzle.title}\":{entry else sound_entry(puzzle)}")
+    if entry is not none { lost.push(puzzle.title) }
+  }
+
+  saved = `{"attempts":{` + entries.join(",") + "}}"
+  tab = open_on(saved)
+  expect notices(tab) == if lost.is_empty() { [] } else { [notice_for(lost.join(", "))] }
+  for at in 0..9 {
+    expect stars_of(tab, at + 1) == if harm_at.has(at) { 0 } else { 3 }
+  }
+
+  tab.click("Crossing {played + 1}")
+  expect tab.is_visible("My best plan") == not harm_at.has(played)
+  tab.click("Hurry, Ada")
+  tab.reload()
+  expect notices(tab).is_empty()
+  expect tab.stored(:local, "progress.unread") == if lost.is_empty() { none } else { some(saved) }
+
+  now = tab.stored(:local, "progress") else ""
+  for at, entry in entries {
+    expect stars_of(tab, at + 1) == if harm_at.has(at) { 0 } else { 3 }
+    if at != played { expect now.contains(entry) == not harm_at.has(at) }
+  }
+}
+
+test "whatever happens to some entries, the others are kept through a later save" (
+  harms: Harms,
+  played: CrossingIndex,
+) {
+  set_time_limit(120s)
+  expect_only_these_are_lost(harms, played)
+}
+
+test "a damaged entry that has other crossings' names in it doesn't change them" {
+  tab = open_on(
+    `{"attempts":{"Mind Your Pace":{"stars":{"After You":{"stars":1},"Rush Hour":{"stars":1}}},`
+      + `"After You":{"plan":"70.walk","stars":3}}}`
+  )
+  expect notices(tab) == [notice_for("Mind Your Pace")]
+  expect stars_of(tab, 1) == 3 and stars_of(tab, 9) == 0
 }
