@@ -24,15 +24,23 @@ back. Stars from before best plans were kept stay as they are, with no best plan
 
 It's written in Stet, whose pages are experimental. It has only been tried in Chromium.
 
-## Questions for the owner
+## If a save is damaged
 
-- **Should people be kept from overlapping, and from circling?** Someone who's hemmed in by people
-  who have stopped can go round and round (`?crossing=3&plan=303.amble`, from 13 s), or walk into
-  one of them (`?crossing=9&plan=180.amble-256.hurry-77.walk`, at 15.8 s). Both follow from the
-  rule as it's given, and another rule would mean checking all nine solutions again.
-- **Should each crossing be saved by itself?** Today one damaged entry makes the whole game start
-  afresh, with no warning, though the old text is kept under `progress.unread`. And of two tabs that
-  save within a few milliseconds, one loses its change.
+An entry that can't be read costs only its own crossing, which starts afresh. If just the wording of
+a plan is damaged, only that plan is lost, and the crossing keeps its stars. As the page opens, a
+notice names each such crossing, or says that the whole game starts afresh, and stays until it's
+dismissed. The next save first sets the damaged text aside under `progress.unread`, and doesn't
+happen if there's no room for that.
+
+If the text is no longer JSON at all, each entry is looked for by its crossing's title. A crossing
+whose title is itself damaged or cut off starts afresh without being named.
+
+## Limits
+
+- **People who are hemmed in may circle or overlap.** Someone among people who have stopped can go
+  round and round (`?crossing=3&plan=303.amble`, from 13 s), or walk into one of them
+  (`?crossing=9&plan=180.amble-256.hurry-77.walk`, at 15.8 s). Both follow from the sidestep rule.
+- **Two tabs that save within a few milliseconds may lose one change.**
 
 ## Where the brief was silent
 
@@ -132,7 +140,7 @@ It's all in site/src. The rules use whole millimeters, so a shared plan plays ou
 
 | | |
 |-|-|
-| The rules | `geometry`, `street`, `walker`, `courtesy`, `scene`, `run`, `puzzle`, the nine `puzzles`, `round`, `win`, `progress` |
+| The rules | `geometry`, `street`, `walker`, `courtesy`, `scene`, `run`, `puzzle`, the nine `puzzles`, `round`, `win`, `progress`, `salvage` |
 | Worked out for the page | `route`, `forecast`, `fate`, `pose`, `remarks`, `cast`, `wording`, `plan_text` |
 | The page's state | `game`, `replay`, `hints`, `saves`, `address`, `keys` |
 | The picture | `board`, `scenery`, `signal`, `figure`, `aiming`, `playback`, `bubble` |

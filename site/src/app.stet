@@ -19,7 +19,10 @@ claim never uses round.Round.release except [replay.release]
 // Nothing is saved but by these two, which go through the methods of Progress.
 claim never uses Storage.set except [saves.keep_plan, saves.keep_win]
 
-task arrive { address.arrive() }
+task arrive {
+  saves.report_damage()
+  address.arrive()
+}
 
 view Page() {
   <div class="page" on.keydown={keys.press(event)}>

@@ -1,6 +1,6 @@
 // What the page does with saved text that has been damaged.
-import test_tabs { BrowserTab, css, open_blank_tab }
-import ./page_helpers { aim, heading_of }
+import test_tabs { BrowserTab, css, open_blank_tab, open_tab }
+import ./page_helpers { aim, heading_of, run_to_end }
 import ./plan_text
 import ./puzzle { Puzzle }
 import ./puzzles
@@ -18,7 +18,10 @@ fn stars_of(tab: BrowserTab, number: Int) -> Int {
   tab.count(css("nav button:nth-child({number}) .won"))
 }
 
-fn notices(tab: BrowserTab) -> List<Text> { tab.texts(css("[data-kind]")) }
+// Each ends with the button that dismisses it.
+fn notices(tab: BrowserTab) -> List<Text> {
+  tab.texts(css("[data-kind]")).map(text => text.replace(" ×", ""))
+}
 
 fn notice_for(names: Str) -> Text {
   "Some of your saved progress for {names} couldn't be read. The rest has been kept."
@@ -127,4 +130,49 @@ test "a damaged entry that has other crossings' names in it doesn't change them"
   )
   expect notices(tab) == [notice_for("Mind Your Pace")]
   expect stars_of(tab, 1) == 3 and stars_of(tab, 9) == 0
+}
+
+test "a plan that can't be read is reported and set aside, and its crossing keeps its stars" {
+  saved = `{"attempts":{"After You":{"stars":3,"` + each("plan", "best") + `":"70.wa"}}}`
+  tab = open_on(saved)
+  expect notices(tab) == [notice_for("After You")]
+  expect stars_of(tab, 1) == 3 and heading_of(tab, "Ada") == "45"
+  aim(tab, "Ada", "10")
+  tab.reload()
+  expect notices(tab).is_empty() and stars_of(tab, 1) == 3
+  expect tab.stored(:local, "progress.unread") == saved
+}
+
+test "damage that comes while the page is open costs no other crossing, even if it isn't heard" {
+  tab = open_tab("/?crossing=3&plan=170.walk")
+  tab.store(:local, "progress", second_is_damaged, is_heard: each(true, false))
+  each(run_to_end(tab), aim(tab, "Ada", "10"))
+  expect stars_of(tab, 1) == 3 and tab.stored(:local, "progress.unread") == second_is_damaged
+  tab.visit("/?crossing=1")
+  expect heading_of(tab, "Ada") == "70" and notices(tab).is_empty()
+}
+
+test "two tabs that opened on the same damage keep each other's work" {
+  (first, second) = (open_on(second_is_damaged), open_tab("/?crossing=2"))
+  aim(first, "Ada", "71")
+  aim(second, "Ada", "300")
+  first.reload()
+  expect heading_of(first, "Ada") == "71" and stars_of(first, 1) == 3
+  first.click("Crossing 2")
+  expect heading_of(first, "Ada") == "300"
+}
+
+test "damaged text isn't overwritten until there's room to set it aside" {
+  tab = open_on(second_is_damaged)
+  tab.set_storage_full(true)
+  aim(tab, "Ada", "10")
+  expect tab.is_visible("Your changes couldn't be saved on this device.")
+  expect heading_of(tab, "Ada") == "10" and stars_of(tab, 1) == 3
+  expect tab.stored(:local, "progress") == second_is_damaged
+
+  tab.set_storage_full(false)
+  aim(tab, "Ada", "11")
+  tab.reload()
+  expect heading_of(tab, "Ada") == "11" and stars_of(tab, 1) == 3
+  expect tab.stored(:local, "progress.unread") == second_is_damaged
 }

@@ -8,8 +8,8 @@ import ./win { Win }
 type StarCount = Int where 0 <= it <= 3
 
 // The stars may be from before best plans were kept, so they can be more than the best plan's.
-data Attempt { plan: Text = "", stars: StarCount = 0, best: Text? = none }
-Attempt is Json
+pub data Attempt { plan: Text = "", stars: StarCount = 0, best: Text? = none }
+pub Attempt is Json
 
 // The key is the puzzle's title, so that puzzles can be added or put in another order.
 pub type Progress { attempts: Map<Text, Attempt> = Map() }
@@ -27,7 +27,9 @@ spec fn stars_at(progress: Progress, title: Str) -> Int {
   progress.attempts.get(title)?.stars else 0
 }
 
-pub fn Progress.new() -> Progress { Progress {} }
+pub fn Progress.new(take attempts: Map<Text, Attempt> = Map()) -> Progress { Progress { attempts } }
+
+pub fn Progress.is_empty(self) -> Bool { @attempts.is_empty() }
 
 pub fn Progress.stars_of(self, puzzle: Puzzle) -> Int {
   claim result == stars_at(self, puzzle.title)

@@ -1,21 +1,50 @@
 // The player's progress, as the browser keeps it. Each change is made to the newest saved value,
 // which may be another tab's.
 import storage
+import widgets/toasts
 import ./progress { Progress }
 import ./puzzle { Plan, Puzzle }
 import ./round { Round }
+import ./salvage { Salvage }
 import ./win { Win }
 
-live saved = storage.slot("progress", Progress())
+const slot_key = "progress"
 
-pub fn stars_of(puzzle: Puzzle) -> Int { @saved.value.stars_of(puzzle) }
+// This slot refuses text that has any damage, and so sets it aside before saving over it.
+live saved = storage.slot(slot_key, Progress(), from_text: salvage.read_whole)
 
-pub fn plan_for(puzzle: Puzzle) -> Plan { @saved.value.plan_for(puzzle) }
+// This one is only read. What can be salvaged from it stands in until the next save.
+live saved_text = storage.slot(slot_key, "", from_text: as_it_is)
 
-pub fn best_for(puzzle: Puzzle) -> Win? { @saved.value.best_for(puzzle) }
+live salvaged = @saved_text.found.map(text => salvage.of(text))
+  else Salvage { progress: Progress() }
 
-pub fn keep_plan(puzzle: Puzzle, plan: Plan) { @saved.change(it => it.keep_plan(puzzle, plan)) }
+live newest = @saved.found else @salvaged.progress
+
+fn as_it_is(text: Str) -> Text? { text }
+
+pub fn report_damage() {
+  if @salvaged.notice() is some(notice) { toasts.show(notice, kind: :warning, duration: 0s) }
+}
+
+pub fn stars_of(puzzle: Puzzle) -> Int { @newest.stars_of(puzzle) }
+
+pub fn plan_for(puzzle: Puzzle) -> Plan { @newest.plan_for(puzzle) }
+
+pub fn best_for(puzzle: Puzzle) -> Win? { @newest.best_for(puzzle) }
+
+pub fn keep_plan(puzzle: Puzzle, plan: Plan) { change(it => it.keep_plan(puzzle, plan)) }
 
 pub fn keep_win(round: Round) {
-  if round.stars > 0 { @saved.change(it => it.keep_win(round)) }
+  if round.stars > 0 { change(it => it.keep_win(round)) }
+}
+
+// A slot that can't be read starts from nothing, so what was salvaged is put back first.
+fn change(make_change: pure fn(edit Progress)) {
+  @saved_text.read_again()
+  rescued = copy @salvaged.progress
+  @saved.change(it => {
+    if it.is_empty() { it = copy rescued }
+    make_change(edit it)
+  })
 }

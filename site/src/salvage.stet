@@ -1,0 +1,70 @@
+// Reads saved text an entry at a time, so that damage to one crossing's costs no other.
+import json { Json, RawJson }
+import ./plan_text
+import ./progress { Attempt, Progress }
+import ./puzzles
+
+// `damaged` has the titles of the crossings that lost something.
+pub data Salvage { progress: Progress, damaged: List<Text> = [], is_whole: Bool = true }
+
+data Entries is Json { attempts: Map<Text, RawJson> }
+
+pub fn of(text: Str) -> Salvage {
+  if json.try_decode<Entries>(text) is some(entries) {
+    var texts = Map<Text, Text>()
+    for title, entry in entries.attempts { texts[title] = entry.text() }
+
+    return of_entries(texts)
+  }
+
+  Salvage { ..of_entries(find_entries(text)), is_whole: false }
+}
+
+// This is none if anything at all is damaged.
+pub fn read_whole(text: Str) -> Progress? {
+  if of(text).is_whole { json.try_decode<Progress>(text) } else { none }
+}
+
+// Where the JSON itself is broken, an entry runs from its crossing's title to the next closing
+// brace.
+fn find_entries(text: Str) -> Map<Text, Text> {
+  var entries = Map<Text, Text>()
+  for puzzle in puzzles.all {
+    (_, some(rest)) = text.cut_text("{json.quote(puzzle.title)}:") else continue
+    entries[puzzle.title] = "{rest.cut('}').0}\}"
+  }
+
+  entries
+}
+
+fn of_entries(entries: Map<Text, Text>) -> Salvage {
+  var attempts = Map<Text, Attempt>(), damaged = List<Text>()
+  for title, entry in entries {
+    written = json.try_decode<Attempt>(entry)
+    kept = written.map(attempt => without_bad_plans(title, attempt))
+    if kept is some(attempt) { attempts[title] = attempt }
+    if written is none or kept != written { damaged.push(title) }
+  }
+
+  Salvage { progress: Progress(attempts), damaged, is_whole: damaged.is_empty() }
+}
+
+// A plan that can't be read doesn't cost its crossing's stars, or its other plan.
+fn without_bad_plans(title: Str, take attempt: Attempt) -> Attempt {
+  puzzle = puzzles.all.first_where(puzzle => puzzle.title == title) else return attempt
+  if plan_text.parse(attempt.plan, puzzle.party.size) is none { attempt.plan = "" }
+  if plan_text.parse(attempt.best else "", puzzle.party.size) is none { attempt.best = none }
+  attempt
+}
+
+// What the player is told as the page opens.
+pub fn Salvage.notice(self) -> Text? {
+  if @is_whole { return none }
+
+  names = if @damaged.is_empty() { "" } else { " for {@damaged.join(", ")}" }
+  if @progress.is_empty() {
+    "Your saved progress{names} couldn't be read, so the game starts afresh."
+  } else {
+    "Some of your saved progress{names} couldn't be read. The rest has been kept."
+  }
+}
