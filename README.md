@@ -26,11 +26,11 @@ It's written in Stet, whose pages are experimental. It has only been tried in Ch
 
 ## If a save is damaged
 
-An entry that can't be read costs only its own crossing, which starts afresh. If just the wording of
-a plan is damaged, only that plan is lost, and the crossing keeps its stars. As the page opens, a
+An entry that can't be read costs only its own crossing, which starts afresh. If just the text of
+a plan is garbled, only that plan is lost, and the crossing keeps its stars. As the page opens, a
 notice names each such crossing, or says that the whole game starts afresh, and stays until it's
 dismissed. The next save first sets the damaged text aside under `progress.unread`, and doesn't
-happen if there's no room for that.
+happen if there's no room for that. A saved best plan that doesn't win isn't offered.
 
 If the text is no longer JSON at all, each entry is looked for by its crossing's title. A crossing
 whose title is itself damaged or cut off starts afresh without being named.
@@ -41,6 +41,7 @@ whose title is itself damaged or cut off starts afresh without being named.
   round and round (`?crossing=3&plan=303.amble`, from 13 s), or walk into one of them
   (`?crossing=9&plan=180.amble-256.hurry-77.walk`, at 15.8 s). Both follow from the sidestep rule.
 - **Two tabs that save within a few milliseconds may lose one change.**
+- **A page from before best plans drops them when it saves,** so reload any tab that's that old.
 
 ## Where the brief was silent
 
@@ -102,6 +103,14 @@ In what's kept:
   earns. (`round.stet`)
 - Recording stars leaves that crossing with the better of its old stars and the plan's, and changes
   no other's. Recording a plan changes no stars. (`progress.stet`)
+- Whatever was saved, a best plan that's read from it wins when released, with the stars and
+  sidesteps that are given for it. (`progress.stet`, `win.stet`)
+- Recording a win makes its plan the best just if there was none, or it has more stars, or as many
+  and fewer sidesteps. Otherwise the best stays. It changes no latest plan, and recording a latest
+  plan changes no best. Neither touches another crossing's entry. (`progress.stet`)
+- Once the saved text has been split into entries, what's kept of a crossing depends on its own
+  entry alone. (`salvage.stet`)
+- A plan's text, as it's saved or shared, reads back as that plan. (`plan_text.stet`)
 - Only `saves.stet` writes to the browser's storage, and a plan is released only by the code that
   starts its replay. The compiler checks this for every handler. (`app.stet`)
 
@@ -110,10 +119,13 @@ In what's kept:
 - **At the views.** The lists, figures and lines above are proved as values. That the page passes
   the right ones to its views, and words and draws them rightly, is only tested.
 - **At the browser's storage.** The two calls in `saves.stet` that apply those steps to what's saved
-  are only tested. Stars can still be lost if the storage is cleared or its text is damaged, or if
-  two tabs save within a few milliseconds.
-- **At saved plans.** No claim says which plan is saved, or that it's kept through Undo, a link or
-  another tab's changes. `saves.tests` tries those in random orders.
+  are only tested. Stars and best plans can still be lost if the storage is cleared or their own
+  entry is damaged, and as Limits says.
+- **At saved plans.** No claim says which plan is saved as the latest, or that it's kept through
+  Undo, a link or another tab's changes, or what **My best plan** does. `saves.tests` and
+  `best_plan.tests` try those in random orders.
+- **At damaged text.** Splitting it into entries, reading each one, the notice and setting the text
+  aside are only tested, in `salvage.tests` and `damage.tests`.
 - **At the measurements.** The claims take their sizes from the code, such as the 1.3 m, the second
   of foresight and the width of a road or a mat. Only tests would notice if one changed.
 - **At a panic.** That a plan has an aim for each walker is checked at run time, as are the indexes
@@ -128,11 +140,10 @@ In what's kept:
 - That each crossing can be won with three stars, and that no heading or pace gets a walker home
   alone. The test tries all 1,080 aims for each walker. Par is the count in a known solution, and
   may not be the least possible.
-- That a saved or shared plan reads back the same, and that the plan on show is for the crossing
-  that's picked.
+- That the plan on show is for the crossing that's picked.
 - All that the page draws and does: aiming, where people are between ticks, the replay's clock, the
-  moment at which stars are saved, hints, undo and links. `playback.tests` reads back a busy
-  crossing, and `game.tests` plays the page beside a plain model of plans, undo and stars.
+  moment at which a win is saved, hints, undo and links. `playback.tests` reads back a busy crossing,
+  and `game.tests` plays the page beside a plain model of plans, undo, stars and best plans.
 
 ## The code
 

@@ -20,11 +20,26 @@ pub type Progress { attempts: Map<Text, Attempt> = Map() }
   claim every method except [keep_win] {
     every title: Text { stars_at(self, title) == stars_at(old self, title) }
   }
+  // Only a win changes a best plan, and it changes no latest plan.
+  claim every method except [keep_win] {
+    every title: Text {
+      attempt_at(self, title).best == attempt_at(old self, title).best
+    }
+  }
+  claim every method except [keep_plan] {
+    every title: Text {
+      attempt_at(self, title).plan == attempt_at(old self, title).plan
+    }
+  }
 
 pub Progress is Json
 
 spec fn stars_at(progress: Progress, title: Str) -> Int {
   progress.attempts.get(title)?.stars else 0
+}
+
+pub spec fn attempt_at(progress: Progress, title: Str) -> Attempt {
+  progress.attempts.get(title) else Attempt {}
 }
 
 pub fn Progress.new(take attempts: Map<Text, Attempt> = Map()) -> Progress { Progress { attempts } }
@@ -47,19 +62,56 @@ pub fn Progress.plan_for(self, puzzle: Puzzle) -> Plan {
 
 // The plan is played again for its figures, so whatever was saved, they're true and it wins.
 pub fn Progress.best_for(self, puzzle: Puzzle) -> Win? {
+  claim if result is some(best) {
+    verdict = puzzle.judge(puzzle.run(best.plan))
+    verdict.stars.has(:everyone_home)
+      and best.stars == verdict.stars.size
+      and best.sidesteps == verdict.sidesteps
+  }
+
   text = try @attempts.get(puzzle.title)?.best
   win.of(puzzle, try plan_text.parse(text, puzzle.party.size))
 }
 
 pub fn Progress.keep_plan(edit self, puzzle: Puzzle, plan: Plan) {
+  claim every title: Text {
+    title == puzzle.title or attempt_at(self, title) == attempt_at(old self, title)
+  }
+
   @attempts.get_or_insert(puzzle.title, Attempt {}).plan = plan_text.write(plan)
 }
 
 pub fn Progress.keep_win(edit self, round: Round) {
+  // A plan for nobody has no text, and every puzzle has a walker.
+  require round.plan.size > 0
+
   // The round's own puzzle has the better of its old stars and the round's. No other's change.
   claim every title: Text {
     earned = if title == round.puzzle.title { round.stars } else { 0 }
     stars_at(self, title) == max(stars_at(old self, title), earned)
+  }
+
+  claim every title: Text {
+    title == round.puzzle.title or attempt_at(self, title) == attempt_at(old self, title)
+  }
+
+  // The round's plan becomes the best just if it has more stars, or as many and fewer sidesteps.
+  spec was = (old self).best_for(round.puzzle)
+  spec sidesteps = round.puzzle.judge(round.puzzle.run(round.plan)).sidesteps
+  spec is_better = round.stars > 0 and match was {
+    some(best) => (round.stars, -sidesteps) > (best.stars, -best.sidesteps)
+    none => true
+  }
+
+  claim if is_better {
+    @best_for(round.puzzle) is some(best) and best.plan == round.plan
+  } else {
+    @best_for(round.puzzle) == was
+  }
+
+  // Whatever is played, a best plan is never lost, and never gives way to one with fewer stars.
+  claim if was is some(before) and @best_for(round.puzzle) returns _ {
+    @best_for(round.puzzle) is some(after) and after.stars >= before.stars
   }
 
   if not round.is_released { return }

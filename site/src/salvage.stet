@@ -38,19 +38,34 @@ fn find_entries(text: Str) -> Map<Text, Text> {
 }
 
 fn of_entries(entries: Map<Text, Text>) -> Salvage {
+  // What's kept of a crossing depends on its own entry alone.
+  claim every title: Text {
+    kept = if entries.get(title) is some(entry) { read_entry(title, entry) } else { none }
+    progress.attempt_at(result.progress, title) == (kept else Attempt {})
+  }
+
   var attempts = Map<Text, Attempt>(), damaged = List<Text>()
   for title, entry in entries {
-    written = json.try_decode<Attempt>(entry)
-    kept = written.map(attempt => without_bad_plans(title, attempt))
+    invariant every done: Text {
+      attempts.get(done)
+        == if entries.get(done) is some(text) and not _rest.has(done) {
+          read_entry(done, text)
+        } else {
+          none
+        }
+    }
+
+    kept = read_entry(title, entry)
     if kept is some(attempt) { attempts[title] = attempt }
-    if written is none or kept != written { damaged.push(title) }
+    if kept is none or kept != json.try_decode<Attempt>(entry) { damaged.push(title) }
   }
 
   Salvage { progress: Progress(attempts), damaged, is_whole: damaged.is_empty() }
 }
 
 // A plan that can't be read doesn't cost its crossing's stars, or its other plan.
-fn without_bad_plans(title: Str, take attempt: Attempt) -> Attempt {
+fn read_entry(title: Str, entry: Str) -> Attempt? {
+  var attempt = try json.try_decode<Attempt>(entry)
   puzzle = puzzles.all.first_where(puzzle => puzzle.title == title) else return attempt
   if plan_text.parse(attempt.plan, puzzle.party.size) is none { attempt.plan = "" }
   if plan_text.parse(attempt.best else "", puzzle.party.size) is none { attempt.best = none }
