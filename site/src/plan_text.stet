@@ -46,8 +46,5 @@ proof fn splits_back(parts: [Text]) {
     pieces.size == parts.size and every at in 0..parts.size { pieces[at] == parts[at].bytes }
   }
 
-  if parts.size > 1 {
-    splits_back(parts[..parts.size - 1])
-    parts_join(parts[..parts.size - 1].join("-").bytes, '-', parts[parts.size - 1].bytes)
-  }
+  if parts.size > 1 { splits_back(parts[..parts.size - 1]) }
 }
