@@ -103,8 +103,8 @@ In what's kept:
   earns. (`round.stet`)
 - Recording stars leaves that crossing with the better of its old stars and the plan's, and changes
   no other's. Recording a plan changes no stars. (`progress.stet`)
-- Whatever was saved, a best plan that's read from it wins when released, with the stars and
-  sidesteps that are given for it. (`progress.stet`, `win.stet`)
+- Whatever was saved, a plan counts as a win only if it gets everyone home when released, and the
+  stars and sidesteps that are given for it are those that it earns. (`win.stet`)
 - Recording a win makes its plan the best just if there was none, or it has more stars, or as many
   and fewer sidesteps. Otherwise the best stays. It changes no latest plan, and recording a latest
   plan changes no best. Neither touches another crossing's entry. (`progress.stet`)

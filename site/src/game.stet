@@ -10,6 +10,7 @@ import ./route
 import ./run { Run }
 import ./saves
 import ./walker { Aim, Pace }
+import ./win
 
 // A press this near to a walker, or to the tip of their arrow, takes hold of them.
 const grip_radius = 1100
@@ -38,11 +39,15 @@ pub live plan = @current.plan
 pub live is_released = @current.is_released
 pub live can_undo = @history.can_undo()
 pub live can_redo = @history.can_redo()
-pub live best_win = saves.best_for(@puzzle)
 pub live run = @puzzle.run(@plan)
 pub live events = @run.events()
 pub live verdict = @puzzle.judge(@run)
 pub live forecasts = List.filled_by(@plan.size, who => forecast.of(@run, who))
+
+// The best plan is played again for its figures, so they're true and it wins. That's done only when
+// it changes, and not at each save.
+live saved_best = saves.saved_best_for(@puzzle)
+pub live best_win = if @saved_best is some(best) { win.of(@puzzle, best) } else { none }
 
 // How the crowd would cross if the player's walkers weren't there.
 pub live crowd_alone = Run(@puzzle.street, @puzzle.crowd, @puzzle.green_ticks)

@@ -60,18 +60,14 @@ pub fn Progress.plan_for(self, puzzle: Puzzle) -> Plan {
   plan_text.parse(attempt.plan, puzzle.party.size) else puzzle.opening_plan()
 }
 
-// The plan is played again for its figures, so whatever was saved, they're true and it wins.
-pub fn Progress.best_for(self, puzzle: Puzzle) -> Win? {
-  claim if result is some(best) {
-    verdict = puzzle.judge(puzzle.run(best.plan))
-    verdict.stars.has(:everyone_home)
-      and best.stars == verdict.stars.size
-      and best.sidesteps == verdict.sidesteps
-  }
+// This may not win, if the saved text was tampered with.
+pub fn Progress.saved_best_for(self, puzzle: Puzzle) -> Plan? {
+  claim if result is some(plan) { plan.size == puzzle.party.size }
 
-  text = try @attempts.get(puzzle.title)?.best
-  win.of(puzzle, try plan_text.parse(text, puzzle.party.size))
+  plan_text.parse(try @attempts.get(puzzle.title)?.best, puzzle.party.size)
 }
+
+fn Progress.best_for(self, puzzle: Puzzle) -> Win? { win.of(puzzle, try @saved_best_for(puzzle)) }
 
 pub fn Progress.keep_plan(edit self, puzzle: Puzzle, plan: Plan) {
   claim every title: Text {

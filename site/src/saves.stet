@@ -6,7 +6,6 @@ import ./progress { Progress }
 import ./puzzle { Plan, Puzzle }
 import ./round { Round }
 import ./salvage { Salvage }
-import ./win { Win }
 
 const slot_key = "progress"
 
@@ -31,7 +30,7 @@ pub fn stars_of(puzzle: Puzzle) -> Int { @newest.stars_of(puzzle) }
 
 pub fn plan_for(puzzle: Puzzle) -> Plan { @newest.plan_for(puzzle) }
 
-pub fn best_for(puzzle: Puzzle) -> Win? { @newest.best_for(puzzle) }
+pub fn saved_best_for(puzzle: Puzzle) -> Plan? { @newest.saved_best_for(puzzle) }
 
 pub fn keep_plan(puzzle: Puzzle, plan: Plan) { change(it => it.keep_plan(puzzle, plan)) }
 
