@@ -78,9 +78,6 @@ pub fn Progress.keep_plan(edit self, puzzle: Puzzle, plan: Plan) {
 }
 
 pub fn Progress.keep_win(edit self, round: Round) {
-  // A plan for nobody has no text, and every puzzle has a walker.
-  require round.plan.size > 0
-
   // The round's own puzzle has the better of its old stars and the round's. No other's change.
   claim every title: Text {
     earned = if title == round.puzzle.title { round.stars } else { 0 }
@@ -92,9 +89,10 @@ pub fn Progress.keep_win(edit self, round: Round) {
   }
 
   // The round's plan becomes the best just if it has more stars, or as many and fewer sidesteps.
+  // A plan for nobody has no text to save, but every puzzle has a walker.
   spec was = (old self).best_for(round.puzzle)
   spec sidesteps = round.puzzle.judge(round.puzzle.run(round.plan)).sidesteps
-  spec is_better = round.stars > 0 and match was {
+  spec is_better = round.plan.size > 0 and round.stars > 0 and match was {
     some(best) => (round.stars, -sidesteps) > (best.stars, -best.sidesteps)
     none => true
   }
