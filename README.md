@@ -26,14 +26,15 @@ It's written in Stet, whose pages are experimental. It has only been tried in Ch
 
 ## If a save is damaged
 
-An entry that can't be read costs only its own crossing, which starts afresh. If just the text of
-a plan is garbled, only that plan is lost, and the crossing keeps its stars. As the page opens, a
+An entry that can't be read costs only its own crossing, which starts afresh. If just the text of a
+plan is garbled, only that plan is lost, and the crossing keeps its stars. As the page opens, a
 notice names each such crossing, or says that the whole game starts afresh, and stays until it's
 dismissed. The next save first sets the damaged text aside under `progress.unread`, and doesn't
-happen if there's no room for that. A saved best plan that doesn't win isn't offered.
+happen if there's no room for that.
 
-If the text is no longer JSON at all, each entry is looked for by its crossing's title. A crossing
-whose title is itself damaged or cut off starts afresh without being named.
+Entries are found by their crossings' titles, even if the text is no longer JSON. So a crossing whose
+title is itself changed or cut off starts afresh without being named. A saved best plan that doesn't
+win isn't offered, and the next win replaces it.
 
 ## Limits
 
