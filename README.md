@@ -24,6 +24,36 @@ back. Stars from before best plans were kept stay as they are, with no best plan
 
 It's written in Stet, whose pages are experimental. It has only been tried in Chromium.
 
+## Hints
+
+A plan's **result** is how many of your walkers get home, and then its stars. A walker's **Hint**
+looks at the plan on show, and gives the first of these that applies:
+
+1. The plan has three stars, and needs no hint.
+2. Some of that walker's 1,080 aims give a better result, with the others left alone. Those with the
+   very best result form runs of headings at one pace, which may cross north. The hint is the middle
+   of the widest run, and of two middles the first going clockwise. Ties go to the smallest turn from
+   the present heading, then the slower pace, then the lower heading.
+3. Another walker has a better aim. The hint names the one with the lowest number.
+4. Some walkers must change together. They're the fewest whose aims from the crossing's known
+   solution give a better result, and ties go to the lowest numbers.
+
+A hint gives the pace and the 20° fan that holds each aim, and promises the result. **Show me** sets
+all of its aims as one saved change, which one Undo takes back. Hints cost no stars, and asking for
+one changes no plan, star, best plan or Undo step.
+
+Only the last hint that you asked for is on show. One with a fan stays while you change just the
+walkers that it aims, and goes for good when anyone else's aim changes. The others go at any change.
+Releasing keeps a hint, and opening a crossing or reloading clears it. While it says "Looking…", any
+change to the plan, releasing, opening a crossing or asking for another hint abandons the search.
+
+## Near misses
+
+For each of your walkers who isn't home, the outcome finds their nearest approach, at any tick, to
+the edge of the mat of an open shop that's still empty when the light changes. Ties go to the earlier
+tick, then to the shop's name. If it's 3 m or less, their line says so, rounded up to a tenth and to
+at least 0.1 m. Pressing that sentence pauses the replay there, and draws the gap on the street.
+
 ## If a save is damaged
 
 An entry that can't be read costs only its own crossing, which starts afresh. If just the text of a
@@ -32,9 +62,8 @@ notice names each such crossing, or says that the whole game starts afresh, and 
 dismissed. The next save first sets the damaged text aside under `progress.unread`, and doesn't
 happen if there's no room for that.
 
-Entries are found by their crossings' titles, even if the text is no longer JSON. So a crossing whose
-title is itself changed or cut off starts afresh without being named. A saved best plan that doesn't
-win isn't offered, and the next win replaces it.
+Entries are found by their crossings' titles, even if the text is no longer JSON. A saved best plan
+that doesn't win isn't offered, and the next win replaces it.
 
 ## Limits
 
@@ -43,6 +72,8 @@ win isn't offered, and the next win replaces it.
   (`?crossing=9&plan=180.amble-256.hurry-77.walk`, at 15.8 s). Both follow from the sidestep rule.
 - **Two tabs that save within a few milliseconds may lose one change.**
 - **A page from before best plans drops them when it saves,** so reload any tab that's that old.
+- **A crossing whose saved title is itself changed or cut off starts afresh without being named.**
+- **Damage that arrives while the page is open gets no notice.** It's still contained and set aside.
 
 ## Where the brief was silent
 
