@@ -6,31 +6,51 @@ import ./walker { Aim, Pace }
 
 pub type Advice = needless | try_other(who: Size) | aim(group: List<Size>, promise: Score)
 
+// The player asks what the walker numbered `who` can do for this plan.
+pub data Question { puzzle: Puzzle, plan: Plan, who: Size }
+  where plan.size == puzzle.party.size and who < plan.size
+
 // `goal` is the plan that was asked about, with new aims for any walkers that the advice aims.
-pub type Hint { pub readonly advice: Advice, pub readonly goal: Plan }
+pub type Hint {
+  pub readonly question: Question,
+  pub readonly advice: Advice,
+  pub readonly goal: Plan,
+}
+
+pub fn Hint.aims(self, who: Size) -> Bool { @advice is :aim(group, _) and group.has(who) }
+
+// A hint is still true of a plan in which only the walkers that it aims have changed.
+pub fn Hint.fits(self, plan: Plan) -> Bool {
+  require plan.size == @goal.size
+
+  for who, aim in plan {
+    if aim != @goal[who] and not @aims(who) { return false }
+  }
+
+  true
+}
 
 // This plays up to 1,080 plans for each of the party, so it can take seconds.
-pub fn of(puzzle: Puzzle, plan: Plan, who: Size) -> Hint {
-  require plan.size == puzzle.party.size, who < plan.size
-
+pub fn of(question: Question) -> Hint {
+  Question { puzzle, plan, who } = question
   present = score.of(puzzle, plan)
-  if present.is_perfect() { return Hint { advice: :needless, goal: plan } }
+  if present.is_perfect() { return Hint { question, advice: :needless, goal: plan } }
 
   if leeway.roomiest(best_aims(puzzle, plan, who), plan[who].heading) is some(aim) {
     goal = with_aim(plan, who, aim)
-    return Hint { advice: :aim([who], score.of(puzzle, goal)), goal }
+    return Hint { question, advice: :aim([who], score.of(puzzle, goal)), goal }
   }
 
   for other in 0..plan.size {
     if other != who and not best_aims(puzzle, plan, other).is_empty() {
-      return Hint { advice: :try_other(other), goal: plan }
+      return Hint { question, advice: :try_other(other), goal: plan }
     }
   }
 
   for group in groups_of(plan.size) {
     goal = with_solution(puzzle, plan, group)
     promise = score.of(puzzle, goal)
-    if promise.beats(present) { return Hint { advice: :aim(group, promise), goal } }
+    if promise.beats(present) { return Hint { question, advice: :aim(group, promise), goal } }
   }
 
   panic("a puzzle's solution earns every star")

@@ -1,9 +1,10 @@
 import ./plan_text
 import ./puzzles
 
-fn hint_for(crossing: Int, plan: Str, who: Size) -> (Advice, Text) {
+fn hint_for(crossing: Int, text: Str, who: Size) -> (Advice, Text) {
   puzzle = puzzles.all[crossing - 1]
-  hint = of(puzzle, plan_text.parse(plan, puzzle.party.size) else panic("not a plan"), who)
+  plan = plan_text.parse(text, puzzle.party.size) else panic("not a plan")
+  hint = of(Question { puzzle, plan, who })
   (hint.advice, plan_text.write(hint.goal))
 }
 
@@ -67,8 +68,8 @@ fn released(puzzle: Puzzle, plan: Plan) -> (Size, Size) {
 fn expect_hints_lead_to_three_stars(puzzle: Puzzle, start: Plan, first: Size) {
   var plan = copy start
   while released(puzzle, plan).1 < 3 {
-    var hint = of(puzzle, plan, first)
-    if hint.advice is :try_other(other) { hint = of(puzzle, plan, other) }
+    var hint = of(Question { puzzle, plan, who: first })
+    if hint.advice is :try_other(other) { hint = of(Question { puzzle, plan, who: other }) }
     :aim(group, promise) = hint.advice else panic("the hint leads nowhere")
     expect released(puzzle, hint.goal) == (promise.home_count, promise.stars)
     expect released(puzzle, hint.goal) > released(puzzle, plan)
@@ -77,7 +78,7 @@ fn expect_hints_lead_to_three_stars(puzzle: Puzzle, start: Plan, first: Size) {
     plan = copy hint.goal
   }
 
-  expect of(puzzle, plan, first).advice == :needless
+  expect of(Question { puzzle, plan, who: first }).advice == :needless
 }
 
 test "on every crossing, following the hints keeps each promise and reaches three stars" {

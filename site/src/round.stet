@@ -1,4 +1,5 @@
-// The player's go at one puzzle: their plan, and whether it has been released.
+// The player's go at one puzzle: their plan, whether it has been released, and their hint.
+import ./hint { Hint, Question }
 import ./puzzle { Plan, Puzzle }
 
 pub type Round {
@@ -6,6 +7,9 @@ pub type Round {
   pub readonly plan: Plan,
   pub readonly is_released: Bool = false,
   pub readonly stars: Size = 0,
+  // This is set while a hint is being worked out.
+  pub readonly question: Question? = none,
+  pub readonly hint: Hint? = none,
 }
   claim @plan.size == @puzzle.party.size
   // A plan has no stars until it's released, and then just those that it earns.
@@ -33,7 +37,29 @@ pub fn Round.set_plan(edit self, take plan: Plan) {
   claim @is_released == old @is_released
   claim if not @is_released { @plan == plan }
 
-  if not @is_released { @plan = plan }
+  if @is_released or plan == @plan { return }
+
+  @question = none
+  if @hint is some(hint) and not hint.fits(plan) { @hint = none }
+  @plan = plan
+}
+
+// This does nothing during a replay.
+pub fn Round.ask(edit self, who: Size) {
+  require who < @plan.size
+
+  if @is_released { return }
+
+  @hint = none
+  @question = Question { puzzle: @puzzle, plan: @plan, who }
+}
+
+// A hint is ignored unless it answers the question that's still open.
+pub fn Round.answer(edit self, take hint: Hint) {
+  if @question != some(hint.question) { return }
+
+  @question = none
+  @hint = hint
 }
 
 pub fn Round.release(edit self) {
@@ -41,6 +67,7 @@ pub fn Round.release(edit self) {
 
   @stars = @puzzle.judge(@puzzle.run(@plan)).stars.size
   @is_released = true
+  @question = none
 }
 
 pub fn Round.return_to_plan(edit self) {
