@@ -2,8 +2,8 @@
 import ./figure { Figure }
 import ./forecast { Forecast }
 import ./game
-import ./geometry
-import ./hints { Hint }
+import ./geometry { Heading }
+import ./hints
 import ./route
 import ./run { Event }
 import ./walker { ticks_per_second }
@@ -12,7 +12,7 @@ const fan_radius = 9000
 
 pub view Layer() {
   for who in 0..game.plan.size {
-    if hints.of(who) is some(hint) { <Fan who={who} hint={hint}/> }
+    if hints.shown is some(hint) and hint.aims(who) { <Fan who={who} heading={hint.goal[who].heading}/> }
   }
   for who in 0..game.puzzle.crowd.size { <CrowdRoute who={who}/> }
   for who, trail in game.last_trails key who {
@@ -27,10 +27,11 @@ pub view Layer() {
   </g>
 }
 
-view Fan(who: Size, hint: Hint) {
+view Fan(who: Size, heading: Heading) {
+  fan = hints.fan_round(heading)
   origin = game.puzzle.party[who].position
-  from = origin.plus(geometry.along(hint.from, fan_radius))
-  to = origin.plus(geometry.along(hint.to, fan_radius))
+  from = origin.plus(geometry.along(fan.from, fan_radius))
+  to = origin.plus(geometry.along(fan.to, fan_radius))
 
   <path
     class="fan {game.person(who).tint()}"

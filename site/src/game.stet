@@ -3,6 +3,7 @@ import extra/undo
 import ./cast { Person }
 import ./forecast
 import ./geometry { Heading, Point }
+import ./hint { Hint }
 import ./puzzle { Plan }
 import ./puzzles
 import ./round { Round }
@@ -140,6 +141,21 @@ pub fn use_best_plan() {
 
   @history.record(@version)
   restore(wanted)
+}
+
+// Picking a walker would end a drag and save it, so that's left out while there is one.
+pub fn ask(who: Size) {
+  if @drag is none { @selected = who }
+  @current.ask(who)
+}
+
+pub fn answer(hint: Hint) { @current.answer(hint) }
+
+pub fn follow_hint() {
+  end_drag()
+  before = @version
+  @current.follow_hint()
+  finish_change(before)
 }
 
 pub fn release() {

@@ -1,6 +1,6 @@
 // The page is played beside a plain model of its plans, its undo, its stars and its best plans.
 import test_tabs { BrowserTab, css, open_tab, role }
-import ./page_helpers { heading_of }
+import ./page_helpers { ask_hint, heading_of }
 
 type Step =
   | solve
@@ -43,7 +43,10 @@ fn Model.change(edit self, aim: Aim) {
 fn Model.step(edit self, step: Step) {
   (crossing, aim) = (puzzles.all[@open], @aims[@open])
   match step {
-    :solve => @change(crossing.solution()[0])
+    // On these two, the widest run of three-star aims has the known solution at its middle.
+    :solve => if crossing.judge(crossing.run([aim])).stars.size < 3 {
+      @change(crossing.solution()[0])
+    }
     :turn => @change(Aim { ..aim, heading: (aim.heading + 10) % 360 })
     :undo => if not @is_released and @earlier.pop() is some(before) {
       @undone.push(aim)
@@ -72,8 +75,8 @@ fn Model.step(edit self, step: Step) {
 fn play(tab: BrowserTab, step: Step, model: Model) {
   match step {
     :solve => if not model.is_released {
-      if tab.is_visible("Hint for Ada") { tab.click("Hint for Ada") }
-      tab.click("Show me Ada's answer")
+      ask_hint(tab, "Ada")
+      if not tab.is_visible("This plan needs no hint.") { tab.click("Show me Ada's answer") }
     }
     :turn => tab.press(if model.is_released { "right" } else { "shift+right" })
     :undo => tab.press("ctrl+z")

@@ -24,7 +24,10 @@ pub view HelpButton() {
         </button>
       </header>
       <Rules/>
-      <p class="muted">"A crossing's hints all come from one plan, so they work best together."</p>
+      <p>
+        <strong>"Hints start from your plan, "</strong>
+        "and cost no stars. Each gives a pace and a fan of headings that can get more of your walkers home, or earn more stars. It stays while you search the fan, and goes if you change anyone else. Show me sets the aim for you. If that walker can't do better alone, the hint says who can, or who must change together."
+      </p>
       <details>
         <summary>"Keys that work just now"</summary>
         <shortcuts.Sheet commands={keys.commands}/>

@@ -1,26 +1,31 @@
-// A hint narrows one walker's aim down to a pace and a fan of headings, from the puzzle's solution.
+// Works out the hint that was asked for, and narrows each of its aims down to a fan of headings.
+import worker
 import ./game
 import ./geometry { Heading }
-import ./walker { Pace }
+import ./hint
 
 const fan_degrees = 20
 
-pub data Hint { pace: Pace, from: Heading, to: Heading }
+pub data Fan { from: Heading, to: Heading }
 
-// Each is a puzzle's index, and a walker's number in it.
-var asked = Set<(Size, Size)>()
+pub live question = game.current.question
+pub live shown = game.current.hint
 
-pub fn ask(who: Size) {
-  game.select(who)
-  @asked.add((game.puzzle_index, who))
+// The walker whose Hint was pressed, for as long as there's something to show for it.
+pub live asker = if @shown is some(shown) { some(shown.question.who) } else { @question?.who }
+
+// A search can take seconds, so it has a thread of its own, which ends if the question is dropped.
+task search {
+  restart on @question
+
+  asked = copy (@question else return)
+  found = await worker.run(() => hint.of(asked))
+
+  // If the worker couldn't be loaded, a hint that holds up the page is better than none.
+  game.answer(found else hint.of(asked))
 }
 
-pub fn of(who: Size) -> Hint? {
-  if not @asked.has((game.puzzle_index, who)) { return none }
-
-  aim = game.puzzle.solution()[who]
-  from = aim.heading - aim.heading % fan_degrees
-  Hint { pace: aim.pace, from, to: geometry.turned(from, fan_degrees) }
+pub fn fan_round(heading: Heading) -> Fan {
+  from = heading - heading % fan_degrees
+  Fan { from, to: geometry.turned(from, fan_degrees) }
 }
-
-pub fn give_away(who: Size) { game.set_aim(who, game.puzzle.solution()[who]) }

@@ -1,5 +1,5 @@
 // Steps that the page tests share.
-import test_tabs { BrowserTab, css, open_tab }
+import test_tabs { BrowserTab, becomes_true, css, open_tab }
 import ./cast
 import ./puzzles
 
@@ -28,6 +28,11 @@ pub fn follow_solution(tab: BrowserTab, number: Int) {
     aim(tab, name, "{wanted.heading}")
     tab.click("{wanted.pace.label}, {name}")
   }
+}
+
+pub fn ask_hint(tab: BrowserTab, name: Str) {
+  tab.click("Hint for {name}")
+  expect becomes_true(1s, () => not tab.is_visible("Looking…"))
 }
 
 pub fn run_to_end(tab: BrowserTab) {

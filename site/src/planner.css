@@ -20,10 +20,8 @@
 .segmented { display: flex; grid-column: 1 / -1; width: auto }
 .segmented button { flex: 1 }
 
-.outlook, .hint, .ask, .history, .best { margin: 0; font-size: 0.8125rem }
+.outlook, .history, .best { margin: 0; font-size: 0.8125rem }
 .outlook { grid-column: 1 / 3; color: var(--muted-foreground) }
-.hint { display: flex; grid-column: 1 / -1; justify-content: space-between }
-.hint span { font-weight: 600 }
 
 .history, .best { display: flex; align-items: center }
 .history span { margin-left: auto; color: var(--muted-foreground) }

@@ -4,7 +4,7 @@ import ./wording
 import ./badge { Badge }
 import ./forecast { Forecast }
 import ./game
-import ./hints
+import ./hint_line { HintLine }
 import ./legend { Legend }
 import ./walker { Aim, Pace }
 
@@ -66,19 +66,6 @@ fn outlook(forecast: Forecast) -> Text {
     :stopped(:planter) => "Will meet nobody, and stop at a planter."
     :walking => "Will meet nobody before the light changes."
     else => "Will meet nobody, and go straight on."
-  }
-}
-
-view HintLine(who: Size, name: Str) {
-  if hints.of(who) is some(hint) {
-    <p class="hint">
-      <span>"{hint.pace.label}, between {hint.from}° and {hint.to}°."</span>
-      <button class="link" aria-label="Show me {name}'s answer" on.click={hints.give_away(who)}>
-        "Show me"
-      </button>
-    </p>
-  } else {
-    <button class="link ask" aria-label="Hint for {name}" on.click={hints.ask(who)}>"Hint"</button>
   }
 }
 

@@ -62,6 +62,10 @@ pub fn Round.answer(edit self, take hint: Hint) {
   @hint = hint
 }
 
+pub fn Round.follow_hint(edit self) {
+  if @hint is some(hint) { @set_plan(copy hint.goal) }
+}
+
 pub fn Round.release(edit self) {
   claim @is_released, @plan == old @plan
 

@@ -1,0 +1,73 @@
+// A walker's Hint button, and the answer to it.
+import ./game
+import ./hint { Hint }
+import ./hints
+import ./score { Score }
+import ./walker { Aim }
+import ./wording
+
+pub view HintLine(who: Size, name: Str) {
+  // A hint's room is kept after it has gone, so that the controls below don't jump from under the
+  // pointer that's using them.
+  var has_room = hints.asker == some(who)
+
+  // The press is kept from the walker's card, where it would end another pointer's drag.
+  <button
+    class="link ask"
+    aria-label="Hint for {name}"
+    on.pointerdown={event.stop_propagation()}
+    on.click={
+      @has_room = true
+      game.ask(who)
+    }
+  >
+    "Hint"
+  </button>
+  <div class="answer" class.roomy={@has_room} role="status">
+    if hints.asker == some(who) {
+      <div class="hint">
+        if hints.shown is some(shown) { <Answer hint={shown}/> } else { <p>"Looking…"</p> }
+      </div>
+    }
+  </div>
+}
+
+view Answer(hint: Hint) {
+  match hint.advice {
+    :needless => <p>"This plan needs no hint."</p>
+    :try_other(other) =>
+      <p>"{name_of(hint.question.who)} can't do better alone. Try {name_of(other)}."</p>
+    :aim(group, promise) => <Aims hint={hint} group={group} promise={promise}/>
+  }
+}
+
+view Aims(hint: Hint, group: [Size], promise: Score) {
+  names = wording.list(group.map(who => name_of(who)))
+
+  if group.size > 1 { <p>"{names} must change together."</p> }
+  for who in group {
+    <p>
+      if group.size > 1 { "{name_of(who)}: " }
+      <span>{roughly(hint.goal[who])}</span>
+    </p>
+  }
+  <div class="offer">
+    <p class="promise">{promised(promise, hint.goal.size)}</p>
+    <button class="link" aria-label="Show me {names}'s answer" on.click={game.follow_hint()}>
+      "Show me"
+    </button>
+  </div>
+}
+
+fn name_of(who: Size) -> Text { game.person(who).name }
+
+fn roughly(aim: Aim) -> Text {
+  fan = hints.fan_round(aim.heading)
+  "{aim.pace.label}, between {fan.from}° and {fan.to}°."
+}
+
+fn promised(score: Score, party_size: Size) -> Text {
+  if score.home_count < party_size { return "Can get {score.home_count} of {party_size} home" }
+
+  "Can get everyone home, with {score.stars.with_noun("star")}"
+}
