@@ -42,7 +42,7 @@ pub fn of(question: Question) -> Hint {
   }
 
   for other in 0..plan.size {
-    if other != who and not best_aims(puzzle, plan, other).is_empty() {
+    if other != who and can_do_better(puzzle, plan, other) {
       return Hint { question, advice: :try_other(other), goal: plan }
     }
   }
@@ -61,20 +61,28 @@ fn best_aims(puzzle: Puzzle, plan: Plan, who: Size) -> List<Aim> {
   require plan.size == puzzle.party.size, who < plan.size
 
   var best = score.of(puzzle, plan), aims = List<Aim>()
-  for pace in Pace.all {
-    for heading in 0..360 {
-      aim = Aim { heading, pace }
-      tried = score.of(puzzle, with_aim(plan, who, aim))
-      if tried.beats(best) {
-        best = tried
-        aims = [aim]
-      } else if tried == best and not aims.is_empty() {
-        aims.push(aim)
-      }
+  for aim in every_aim() {
+    tried = score.of(puzzle, with_aim(plan, who, aim))
+    if tried.beats(best) {
+      best = tried
+      aims = [aim]
+    } else if tried == best and not aims.is_empty() {
+      aims.push(aim)
     }
   }
 
   aims
+}
+
+fn can_do_better(puzzle: Puzzle, plan: Plan, who: Size) -> Bool {
+  require plan.size == puzzle.party.size, who < plan.size
+
+  present = score.of(puzzle, plan)
+  every_aim().any(aim => score.of(puzzle, with_aim(plan, who, aim)).beats(present))
+}
+
+fn every_aim() -> List<Aim> {
+  List.filled_by(360 * Pace.all.size, at => Aim { heading: at % 360, pace: Pace.all[at / 360] })
 }
 
 fn with_aim(plan: Plan, who: Size, aim: Aim) -> Plan {

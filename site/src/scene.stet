@@ -138,7 +138,7 @@ pub fn Scene.next(self, street: Street) -> Scene {
     keeps_in_bounds(@walkers[who], result.walkers[who], street)
   }
 
-  var next = self
+  var next = copy self
   for who in 0..@walkers.size {
     if @walkers[who].is_walking() { next.stride(who, @aim_after_looking(who), street) }
   }
