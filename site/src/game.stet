@@ -151,8 +151,8 @@ pub fn ask(who: Size) {
 
 pub fn answer(hint: Hint) { @current.answer(hint) }
 
-pub fn follow_hint() {
-  end_drag()
+pub fn follow_hint(asker: Size) {
+  select(asker)
   before = @version
   @current.follow_hint()
   finish_change(before)

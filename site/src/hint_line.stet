@@ -7,8 +7,8 @@ import ./walker { Aim }
 import ./wording
 
 pub view HintLine(who: Size, name: Str) {
-  // A hint's room is kept after it has gone, so that the controls below don't jump from under the
-  // pointer that's using them.
+  // Room for one walker's hint is kept after it has gone, so that the controls below don't jump from
+  // under the pointer that's using them.
   var has_room = hints.asker == some(who)
 
   // The press is kept from the walker's card, where it would end another pointer's drag.
@@ -53,7 +53,7 @@ view Aims(hint: Hint, group: [Size], promise: Score) {
   }
   <div class="offer">
     <p class="promise">{promised(promise, hint.goal.size)}</p>
-    <button class="link" aria-label="Show me {names}'s answer" on.click={game.follow_hint()}>
+    <button class="link" aria-label="Show me {names}'s answer" on.click={game.follow_hint(hint.question.who)}>
       "Show me"
     </button>
   </div>

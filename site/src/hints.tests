@@ -1,5 +1,5 @@
-import test_tabs { BrowserTab, css, open_tab }
-import ./page_helpers { ask_hint, heading_of, open_crossing, run_to_end }
+import test_tabs { BrowserTab, css, open_tab, wait }
+import ./page_helpers { aim, ask_hint, heading_of, open_crossing, run_to_end }
 
 with test_tabs
 
@@ -28,6 +28,7 @@ test "a hint gives one walker's pace and a fan of headings, and changes nothing"
 }
 
 test "showing every walker's answer solves the crossing" {
+  set_time_limit(120s)
   tab = open_crossing(4)
   for name in ["Ada", "Bo"] {
     ask_hint(tab, name)
@@ -55,6 +56,7 @@ test "asking saves nothing, and Show me saves a plan but earns no stars until it
 }
 
 test "hints lead from one walker to the next, and only the last is on show" {
+  set_time_limit(120s)
   tab = open_crossing(4)
   ask_hint(tab, "Ada")
   expect said(tab) == ["Hurry, between 100° and 120°.", "Can get 1 of 2 home"]
@@ -104,4 +106,189 @@ test "a group's hint has a fan for each of them, and Show me is one step" {
   expect said(tab) == ["Walk, between 320° and 340°.", "Can get everyone home, with 3 stars"]
   tab.click("Show me Cy's answer")
   expect plan_of(tab) == "334.hurry-21.walk-320.walk"
+}
+
+fn has_no_hint(tab: BrowserTab) -> Bool { tab.count(css(".hint, .fan")) == 0 }
+
+test "a hint stays while its fan is searched, and goes for good when someone else is turned" {
+  tab = open_crossing(4)
+  ask_hint(tab, "Ada")
+  aim(tab, "Ada", "110")
+  tab.click("Hurry, Ada")
+  tab.click("Walk, Bo")
+  tab.click("Release")
+  tab.click("Adjust the plan")
+  expect said(tab) == ["Hurry, between 100° and 120°.", "Can get 1 of 2 home"]
+  expect tab.count(css(".fan")) == 1
+
+  tab.click("Turn Bo right")
+  expect has_no_hint(tab)
+  tab.click("Undo")
+  expect plan_of(tab) == "110.hurry-47.walk" and has_no_hint(tab)
+}
+
+// The next tests are on crossing 6, which has no crowd and so is the quickest to search.
+fn open_two_of_us() -> BrowserTab { open_tab("/?crossing=6&plan=321.walk-64.hurry") }
+
+const amble_north: List<Text> = ["Amble, between 340° and 0°.", "Can get 1 of 2 home"]
+
+test "a hint goes however the other walker's aim comes to change" {
+  tab = open_tab("/?crossing=6&plan=354.hurry-34.hurry")
+  run_to_end(tab)
+  tab.visit("/?crossing=6&plan=321.walk-63.hurry")
+  tab.click("Turn Bo right")
+  tab.click("Turn Bo right")
+  tab.click("Undo")
+  ask_hint(tab, "Ada")
+  expect said(tab) == amble_north
+
+  match each("Undo", "Redo", "My best plan", "Amble, Bo", "key", "tab", "tab in a replay") {
+    "key" => {
+      tab.press("2")
+      tab.press("left")
+    }
+    "tab" => open_crossing(6).click("Turn Bo left")
+    "tab in a replay" => {
+      tab.click("Release")
+      open_crossing(6).click("Turn Bo left")
+      tab.click("Adjust the plan")
+    }
+    button => tab.click(button)
+  }
+
+  expect has_no_hint(tab)
+}
+
+test "a hint outlasts another tab's change to its own walker, and still keeps its promise" {
+  tab = open_two_of_us()
+  tab.click("Turn Ada left")
+  ask_hint(tab, "Ada")
+  other = open_crossing(6)
+  aim(other, "Ada", "200")
+  expect plan_of(tab) == "200.walk-64.hurry" and said(tab) == amble_north and has_no_hint(other)
+
+  tab.click("Show me Ada's answer")
+  expect plan_of(other) == "353.amble-64.hurry"
+  run_to_end(tab)
+  expect tab.texts(css(".outcome h3")) == ["1 of 2 got home"]
+}
+
+test "a drag of someone else takes a hint away, even if it's interrupted" {
+  tab = open_two_of_us()
+  ask_hint(tab, "Ada")
+  tab.click("2 Bo")
+  expect said(tab) == amble_north
+  tab.finger_down(css("#board"), 0, 9000)
+  tab.cancel_touch()
+  expect plan_of(tab) == "321.walk-64.hurry" and has_no_hint(tab)
+}
+
+test "asking in the middle of a drag doesn't save it" {
+  tab = open_two_of_us()
+  tab.finger_down(css("#board"), 0, 9000)
+  expect heading_of(tab, "Ada") == "254"
+  each(tab.press_in("Hint for Bo", "enter"), tab.click("Hint for Bo"))
+  expect tab.count(css(".hint")) == 1
+  tab.cancel_touch()
+  expect plan_of(tab) == "321.walk-64.hurry" and tab.stored(:local, "progress") is none
+}
+
+test "a hint with no fan outlasts a release, but goes at any change" {
+  set_time_limit(120s)
+  (link, message) = each(
+    ("crossing=6&plan=354.hurry-34.hurry", "This plan needs no hint."),
+    ("crossing=4&plan=119.hurry-47.walk", "Ada can't do better alone. Try Bo."),
+  )
+  tab = open_tab("/?{link}")
+  ask_hint(tab, "Ada")
+  tab.click("Release")
+  tab.click("Adjust the plan")
+  expect said(tab) == [message]
+  tab.click(each("Turn Ada left", "Turn Bo left"))
+  expect has_no_hint(tab)
+}
+
+test "opening the same crossing again clears its hint" {
+  tab = open_crossing(1)
+  ask_hint(tab, "Ada")
+  expect not has_no_hint(tab)
+  tab.click("Crossing 1")
+  expect has_no_hint(tab)
+}
+
+test "asking leaves what's saved, Undo and Redo as they were" {
+  tab = open_crossing(1)
+  tab.click("Turn Ada left")
+  tab.click("Undo")
+  before = tab.stored(:local, "progress")
+  ask_hint(tab, "Ada")
+  expect tab.stored(:local, "progress") == before and tab.is_disabled("Undo")
+  tab.click("Redo")
+  expect plan_of(tab) == "44.walk"
+}
+
+test "the page responds while it looks, and a change abandons the search" {
+  set_time_limit(120s)
+  tab = open_crossing(9)
+  expect plan_of(tab) == "54.walk-218.walk-37.walk"
+  tab.click("Hint for Ada")
+  expect said(tab) == ["Looking…"]
+  tab.click("Turn Bo right")
+  expect heading_of(tab, "Bo") == "219" and has_no_hint(tab)
+  wait(1m)
+  expect has_no_hint(tab)
+
+  tab.click("Undo")
+  ask_hint(tab, "Ada")
+  expect said(tab) == ["Walk, between 40° and 60°.", "Can get 2 of 3 home"]
+  tab.click("Show me Ada's answer")
+  expect plan_of(tab) == "45.walk-218.walk-37.walk"
+}
+
+test "a search is abandoned by turning its own walker, releasing or opening a crossing" {
+  tab = open_two_of_us()
+  tab.click("Hint for Ada")
+  expect said(tab) == ["Looking…"]
+  for button in each(
+    ["Turn Ada left", "Undo"],
+    ["Release", "Adjust the plan"],
+    ["Crossing 6", "1 Ada"],
+  ) {
+    tab.click(button)
+  }
+
+  wait(1m)
+  expect has_no_hint(tab)
+}
+
+test "a search gives way to the next one that's asked for" {
+  tab = open_two_of_us()
+  tab.click("Hint for Bo")
+  expect said(tab) == ["Looking…"]
+  tab.click("Hint for Ada")
+  expect said(tab) == ["Looking…"]
+  wait(1m)
+  expect said(tab) == amble_north
+}
+
+test "a hint can be followed by keyboard, and fits a phone" {
+  set_time_limit(120s)
+  tab = open_tab("/?crossing=7&plan=291.hurry-12.walk-323.walk")
+  tab.resize(320, 640)
+  tab.press_in("Hint for Ada", "enter")
+  wait(1s)
+  expect not tab.overflows_horizontally(css("html, .hint"))
+  tab.press("tab")
+  tab.press("enter")
+  expect plan_of(tab) == "334.hurry-21.walk-323.walk"
+}
+
+test "the controls below a hint stay put as it comes and goes" {
+  tab = open_two_of_us()
+  tab.click("Hint for Ada")
+  place = tab.bounding_box("Turn Bo right")
+  wait(1s)
+  expect said(tab) == amble_north and tab.bounding_box("Turn Bo right") == place
+  tab.click("Turn Bo right")
+  expect has_no_hint(tab) and tab.bounding_box("Turn Bo right") == place
 }
