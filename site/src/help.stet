@@ -28,6 +28,10 @@ pub view HelpButton() {
         <strong>"Hints start from your plan, "</strong>
         "and cost no stars. Each gives a pace and a fan of headings that can get more of your walkers home, or earn more stars. It stays while you search the fan, and goes if you change anyone else. Show me sets the aim for you. If that walker can't do better alone, the hint says who can, or who must change together."
       </p>
+      <p>
+        <strong>"A loss says how near. "</strong>
+        "If a walker came within 3 m of an empty shop's mat, the outcome says so. Press that sentence to see the gap on the street."
+      </p>
       <details>
         <summary>"Keys that work just now"</summary>
         <shortcuts.Sheet commands={keys.commands}/>

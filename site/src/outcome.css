@@ -12,6 +12,7 @@ h3 { margin: 0; font-size: 1.3rem }
 ul { margin: 0; padding: 0; list-style: none }
 li { margin: 0 }
 .fates { display: grid; gap: 0.15rem }
+.miss { font-size: inherit; text-align: start; white-space: normal }
 
 .stranded { padding-left: 0.6rem; border-left: 3px solid var(--alarm) }
 .stranded strong { color: light-dark(#b92319, #ff9188) }

@@ -3,8 +3,10 @@ import icons { Icon }
 import ./badge { Badge }
 import ./fate
 import ./game
+import ./miss
 import ./puzzle { Star, Verdict }
 import ./puzzles
+import ./replay
 import ./saves
 import ./wording
 
@@ -15,7 +17,7 @@ pub view Outcome() {
     <h3>{headline(verdict)}</h3>
     <ul class="fates">
       for who in 0..game.plan.size {
-        <li><Badge person={game.person(who)}/> " {fate_of(who)}"</li>
+        <li><Badge person={game.person(who)}/> " {fate_of(who)}" <NearMiss who={who}/></li>
       }
     </ul>
     if not verdict.stranded.is_empty() {
@@ -33,6 +35,23 @@ pub view Outcome() {
     }
     if verdict.stars.has(:everyone_home) { <Finale/> }
   </section>
+}
+
+view NearMiss(who: Size) {
+  if miss.of(game.puzzle.street, game.run, who) is some(near) {
+    " "
+    <button
+      class="link miss"
+      on.click={
+        replay.measure(near)
+
+        // On a phone, the street may have been scrolled out of sight.
+        Window.scroll_into_view("board")
+      }
+    >
+      "Missed the {near.shop.title.lower_ascii()} by {wording.meters(near.tenths)} at {wording.seconds(near.tick)}."
+    </button>
+  }
 }
 
 view Finale() {

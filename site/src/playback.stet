@@ -2,6 +2,7 @@
 import ./bubble { Bubble }
 import ./figure { Figure }
 import ./game
+import ./gap { Gap }
 import ./geometry { Point }
 import ./pose
 import ./remarks
@@ -28,7 +29,13 @@ pub view Layer() {
       <Figure person={game.person(who)} at={pose.at} heading={pose.heading} swing={pose.swing}/>
     }
   </g>
-  for remark in @said key remark.who { <Bubble remark={remark} at={@poses[remark.who].at}/> }
+
+  // A remark would often lie just where the gap is.
+  if replay.measured is some(miss) {
+    <Gap miss={miss}/>
+  } else {
+    for remark in @said key remark.who { <Bubble remark={remark} at={@poses[remark.who].at}/> }
+  }
 }
 
 // A sidestep leaves a dot on the trail. While it's fresh, a line joins the walker to its cause.

@@ -97,6 +97,6 @@ test "the outcome lists all who are stranded, and when each walker got home" {
   for who, fate in tab.texts(css(".fates li")) {
     arrival = run.scenes.find_where(scene => scene.walkers[who].is_inside())
     expect fate.starts_with(badge(who))
-    expect fate.cut_text(" at ").1 == arrival.map(tick => "{clock(tick)}.")
+    expect fate.cut_text(" Missed ").0.cut_text(" at ").1 == arrival.map(tick => "{clock(tick)}.")
   }
 }

@@ -1,5 +1,6 @@
 // The clock that plays a released plan, and lets the player go back and forth through it.
 import ./game
+import ./miss { Miss }
 import ./saves
 import ./walker { ticks_per_second }
 
@@ -13,6 +14,9 @@ pub var has_finished = false
 
 // A win is saved once, when the replay first shows that the last of the party has stopped.
 var is_judged = false
+
+// The near miss that the replay is paused at, until it moves again.
+pub var measured: Miss? = none
 
 pub live tick: Size = @time.floor().to_int_clamped(0, game.run.last_tick())
 pub live is_at_end = @tick == game.run.last_tick()
@@ -33,12 +37,14 @@ pub fn release() {
   @time = 0.0
   @has_finished = false
   @is_judged = false
+  @measured = none
   @is_playing = true
 }
 
 pub fn toggle_playing() {
   if @is_at_end { @time = 0.0 }
   @is_playing = not @is_playing
+  @measured = none
 }
 
 pub fn toggle_slow() { @is_slow = not @is_slow }
@@ -46,7 +52,13 @@ pub fn toggle_slow() { @is_slow = not @is_slow }
 // Pauses at this tick, or at the nearest one that there is.
 pub fn seek(to: Int) {
   @is_playing = false
+  @measured = none
   move_to(F64(to))
+}
+
+pub fn measure(miss: Miss) {
+  seek(miss.tick)
+  @measured = miss
 }
 
 fn move_to(ticks: F64) {
