@@ -12,7 +12,9 @@ const fan_radius = 9000
 
 pub view Layer() {
   for who in 0..game.plan.size {
-    if hints.shown is some(hint) and hint.aims(who) { <Fan who={who} heading={hint.goal[who].heading}/> }
+    if hints.shown is some(hint) and hint.aims(who) {
+      <Fan who={who} heading={hint.goal[who].heading}/>
+    }
   }
   for who in 0..game.puzzle.crowd.size { <CrowdRoute who={who}/> }
   for who, trail in game.last_trails key who {

@@ -145,6 +145,8 @@ pub fn use_best_plan() {
 
 // Picking a walker would end a drag and save it, so that's left out while there is one.
 pub fn ask(who: Size) {
+  claim never uses Storage.set
+
   if @drag is none { @selected = who }
   @current.ask(who)
 }

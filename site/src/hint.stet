@@ -16,12 +16,20 @@ pub type Hint {
   pub readonly advice: Advice,
   pub readonly goal: Plan,
 }
+  claim @goal.size == @question.plan.size
+  claim every who in 0..@goal.size { @aims(who) or @goal[who] == @question.plan[who] }
+  // A promise is just what the goal gives, and that's better than the plan that was asked about.
+  claim if @advice is :aim(_, promise) {
+    promise == score.of(@question.puzzle, @goal)
+      and promise.beats(score.of(@question.puzzle, @question.plan))
+  }
 
 pub fn Hint.aims(self, who: Size) -> Bool { @advice is :aim(group, _) and group.has(who) }
 
 // A hint is still true of a plan in which only the walkers that it aims have changed.
 pub fn Hint.fits(self, plan: Plan) -> Bool {
   require plan.size == @goal.size
+  claim result == every who in 0..plan.size { @aims(who) or plan[who] == @goal[who] }
 
   for who, aim in plan {
     if aim != @goal[who] and not @aims(who) { return false }
@@ -30,19 +38,59 @@ pub fn Hint.fits(self, plan: Plan) -> Bool {
   true
 }
 
+// The result if one walker took this aim, and the others were left alone.
+spec fn score_with(question: Question, who: Size, aim: Aim) -> Score {
+  score.of(question.puzzle, with_aim(question.plan, who, aim))
+}
+
+spec fn has_better_aim(question: Question, who: Size) -> Bool {
+  any aim: Aim {
+    score_with(question, who, aim).beats(score.of(question.puzzle, question.plan))
+  }
+}
+
 // This plays up to 1,080 plans for each of the party, so it can take seconds.
 pub fn of(question: Question) -> Hint {
+  spec now = score.of(question.puzzle, question.plan)
+  claim result.question == question
+  claim (result.advice == :needless) == (now.stars == 3)
+
+  // A walker who can do better alone is given an aim that none of their others beats.
+  claim if now.stars != 3 and has_better_aim(question, question.who) {
+    result.advice is :aim(group, promise)
+      and group == [question.who]
+      and every aim: Aim { not score_with(question, question.who, aim).beats(promise) }
+  }
+
+  // Otherwise the player is sent to the first who can, and so never from one to another in a
+  // circle.
+  claim if result.advice is :try_other(other) {
+    other < question.plan.size
+      and has_better_aim(question, other)
+      and every earlier in 0..other { not has_better_aim(question, earlier) }
+  }
+
+  // A group comes last, and takes its aims from the known solution.
+  claim if result.advice is :aim(group, _) and not has_better_aim(question, question.who) {
+    every member in 0..question.plan.size {
+      not has_better_aim(question, member)
+        and if group.has(member) { result.goal[member] == question.puzzle.party[member].aim }
+    }
+  }
+
   Question { puzzle, plan, who } = question
   present = score.of(puzzle, plan)
   if present.is_perfect() { return Hint { question, advice: :needless, goal: plan } }
 
-  if leeway.roomiest(best_aims(puzzle, plan, who), plan[who].heading) is some(aim) {
+  if leeway.roomiest(best_aims(question), plan[who].heading) is some(aim) {
     goal = with_aim(plan, who, aim)
     return Hint { question, advice: :aim([who], score.of(puzzle, goal)), goal }
   }
 
   for other in 0..plan.size {
-    if other != who and can_do_better(puzzle, plan, other) {
+    invariant every earlier in 0..other { not has_better_aim(question, earlier) }
+
+    if other != who and can_do_better(question, other) {
       return Hint { question, advice: :try_other(other), goal: plan }
     }
   }
@@ -57,11 +105,23 @@ pub fn of(question: Question) -> Hint {
 }
 
 // The aims that give the very best result with the others left alone, if that's better than now.
-fn best_aims(puzzle: Puzzle, plan: Plan, who: Size) -> List<Aim> {
-  require plan.size == puzzle.party.size, who < plan.size
+fn best_aims(question: Question) -> List<Aim> {
+  claim result.is_empty() == not has_better_aim(question, question.who)
+  claim every chosen in result {
+    best = score_with(question, question.who, chosen)
+    best.beats(score.of(question.puzzle, question.plan))
+      and every aim: Aim { not score_with(question, question.who, aim).beats(best) }
+  }
 
+  Question { puzzle, plan, who } = question
   var best = score.of(puzzle, plan), aims = List<Aim>()
-  for aim in every_aim() {
+  spec present = best
+  candidates = every_aim()
+  for at, aim in candidates {
+    invariant if aims.is_empty() { best == present } else { best.beats(present) }
+    invariant every chosen in aims { score_with(question, who, chosen) == best }
+    invariant every seen in candidates[..at] { not score_with(question, who, seen).beats(best) }
+
     tried = score.of(puzzle, with_aim(plan, who, aim))
     if tried.beats(best) {
       best = tried
@@ -74,18 +134,29 @@ fn best_aims(puzzle: Puzzle, plan: Plan, who: Size) -> List<Aim> {
   aims
 }
 
-fn can_do_better(puzzle: Puzzle, plan: Plan, who: Size) -> Bool {
-  require plan.size == puzzle.party.size, who < plan.size
+fn can_do_better(question: Question, who: Size) -> Bool {
+  claim result == has_better_aim(question, who)
 
-  present = score.of(puzzle, plan)
-  every_aim().any(aim => score.of(puzzle, with_aim(plan, who, aim)).beats(present))
+  present = score.of(question.puzzle, question.plan)
+  every_aim()
+    .any(aim => score.of(question.puzzle, with_aim(question.plan, who, aim)).beats(present))
 }
 
 fn every_aim() -> List<Aim> {
-  List.filled_by(360 * Pace.all.size, at => Aim { heading: at % 360, pace: Pace.all[at / 360] })
+  claim every aim: Aim { result.has(aim) }
+
+  aims =
+    List.filled_by(360 * Pace.all.size, at => Aim { heading: at % 360, pace: Pace.all[at / 360] })
+  prove every aim: Aim { aims[Int(aim.pace) * 360 + aim.heading] == aim }
+  aims
 }
 
 fn with_aim(plan: Plan, who: Size, aim: Aim) -> Plan {
+  claim result.size == plan.size
+  claim every at in 0..plan.size {
+    result[at] == if at == who { aim } else { plan[at] }
+  }
+
   List.filled_by(plan.size, at => if at == who { aim } else { plan[at] })
 }
 

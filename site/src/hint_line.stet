@@ -7,8 +7,8 @@ import ./walker { Aim }
 import ./wording
 
 pub view HintLine(who: Size, name: Str) {
-  // Room for one walker's hint is kept after it has gone, so that the controls below don't jump from
-  // under the pointer that's using them.
+  // Room for one walker's hint is kept after it has gone, so that the controls below don't jump
+  // from under the pointer that's using them.
   var has_room = hints.asker == some(who)
 
   // The press is kept from the walker's card, where it would end another pointer's drag.
@@ -35,8 +35,9 @@ pub view HintLine(who: Size, name: Str) {
 view Answer(hint: Hint) {
   match hint.advice {
     :needless => <p>"This plan needs no hint."</p>
-    :try_other(other) =>
-      <p>"{name_of(hint.question.who)} can't do better alone. Try {name_of(other)}."</p>
+    :try_other(other) => <p>
+      "{name_of(hint.question.who)} can't do better alone. Try {name_of(other)}."
+    </p>
     :aim(group, promise) => <Aims hint={hint} group={group} promise={promise}/>
   }
 }
@@ -53,7 +54,11 @@ view Aims(hint: Hint, group: [Size], promise: Score) {
   }
   <div class="offer">
     <p class="promise">{promised(promise, hint.goal.size)}</p>
-    <button class="link" aria-label="Show me {names}'s answer" on.click={game.follow_hint(hint.question.who)}>
+    <button
+      class="link"
+      aria-label="Show me {names}'s answer"
+      on.click={game.follow_hint(hint.question.who)}
+    >
       "Show me"
     </button>
   </div>

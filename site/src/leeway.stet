@@ -5,6 +5,8 @@ import ./walker { Aim }
 // This is the middle of the widest run of headings at one pace. Ties go to the smallest turn from
 // the present heading, then the slower pace, then the lower heading.
 pub fn roomiest(aims: [Aim], present: Heading) -> Aim? {
+  claim if result is some(aim) { aims.has(aim) } else { aims.is_empty() }
+
   good = Set.of(aims)
   aims.min_by(aim => {
     (behind, ahead) = (room(good, aim, -1), room(good, aim, 1))

@@ -70,7 +70,7 @@ pub fn Run.halt_of(self, who: Size) -> Size {
 }
 
 // Whoever has stopped or gone in is the same at every later tick.
-proof fn stays_put(run: Run, who: Size, halt: Size, until: Size) {
+pub proof fn stays_put(run: Run, who: Size, halt: Size, until: Size) {
   require halt <= until < run.scenes.size, who < run.scenes[0].walkers.size
   require not run.scenes[halt].walkers[who].is_walking()
   claim every tick in halt..=until {
