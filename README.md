@@ -6,8 +6,9 @@ aside. There are nine crossings, from one walker among three strangers to three 
 
 Drag on the street to aim a walker, choose their pace, and press **Release**. While you aim, a
 dashed line runs to just past their first sidestep. Afterward you can go back and forth through the
-replay, which lists who gave way to whom. Each walker has a hint, the link button shares a plan, and
-**?** at the top has the rules and the keys. Plans and stars are kept in your browser.
+replay, which lists who gave way to whom, and a loss says how near you came. Each walker has a hint
+that starts from your plan, the link button shares a plan, and **?** at the top has the rules and the
+keys. Plans and stars are kept in your browser.
 
 Each crossing saves your latest plan, which all your tabs show. Undo goes back through its changes,
 whichever tab made them. A plan from a link replaces yours only if you change it.
@@ -33,7 +34,8 @@ looks at the plan on show, and gives the first of these that applies:
 2. Some of that walker's 1,080 aims give a better result, with the others left alone. Those with the
    very best result form runs of headings at one pace, which may cross north. The hint is the middle
    of the widest run, and of two middles the first going clockwise. Ties go to the smallest turn from
-   the present heading, then the slower pace, then the lower heading.
+   the present heading, then the slower pace, then the lower heading. A run that goes right round
+   has no ends, so any of its headings counts as its middle.
 3. Another walker has a better aim. The hint names the one with the lowest number.
 4. Some walkers must change together. They're the fewest whose aims from the crossing's known
    solution give a better result, and ties go to the lowest numbers.
@@ -52,7 +54,8 @@ change to the plan, releasing, opening a crossing or asking for another hint aba
 For each of your walkers who isn't home, the outcome finds their nearest approach, at any tick, to
 the edge of the mat of an open shop that's still empty when the light changes. Ties go to the earlier
 tick, then to the shop's name. If it's 3 m or less, their line says so, rounded up to a tenth and to
-at least 0.1 m. Pressing that sentence pauses the replay there, and draws the gap on the street.
+at least 0.1 m. Pressing that sentence pauses the replay there, and draws the gap on the street in
+place of the speech bubbles, until the replay moves again.
 
 ## If a save is damaged
 
@@ -70,6 +73,9 @@ that doesn't win isn't offered, and the next win replaces it.
 - **People who are hemmed in may circle or overlap.** Someone among people who have stopped can go
   round and round (`?crossing=3&plan=303.amble`, from 13 s), or walk into one of them
   (`?crossing=9&plan=180.amble-256.hurry-77.walk`, at 15.8 s). Both follow from the sidestep rule.
+- **A hint can take seconds.** On crossing 9, ours took 1.4 s for one walker and 4 s for a group.
+  The search runs in a worker. If the worker's script can't be fetched, as when you've gone offline,
+  the hint is still given, but the page stands still until it's ready.
 - **Two tabs that save within a few milliseconds may lose one change.**
 - **A page from before best plans drops them when it saves,** so reload any tab that's that old.
 - **A crossing whose saved title is itself changed or cut off starts afresh without being named.**
@@ -128,6 +134,20 @@ In what's reported:
   and who had the door. Working it out can't panic. (`fate.stet`)
 - A trail has a corner at each sidestep, and the walker goes straight between them. A forecast names
   their first sidestep, and is that trail up to two seconds past it. (`route.stet`, `forecast.stet`)
+- A walker has a near miss just if they aren't home and came within 3 m of the mat of an open shop
+  that stayed empty. It's their nearest approach, with ties and rounding as above. (`miss.stet`)
+
+In hints:
+
+- A hint promises just the result that its aims give, which is better than that of the plan that was
+  asked about. It changes nobody else's aim. (`hint.stet`, `score.stet`)
+- A plan needs no hint just if it has three stars. Otherwise a walker who can do better alone gets
+  an aim that none of their others beats. If they can't, the hint names the first who can. It's for
+  a group only if nobody can, and then has the known solution's aims. (`hint.stet`)
+- A hint stays through a release and through changes to the walkers that it aims, and goes at any
+  other change. Following it gives the promised result, whatever has changed meanwhile. (`round.stet`)
+- An answer is taken only for the question that's still open, and a change, a release or a new
+  question closes the last. Asking changes no plan and saves nothing. (`round.stet`, `game.stet`)
 
 In what's kept:
 
@@ -156,6 +176,11 @@ In what's kept:
 - **At saved plans.** No claim says which plan is saved as the latest, or that it's kept through
   Undo, a link or another tab's changes, or what **My best plan** does. `saves.tests` and
   `best_plan.tests` try those in random orders.
+- **At the choice among good hints.** That the aim is the middle of the widest run, that the group is
+  the smallest, and how their ties go, are only tested, in `leeway.tests` and `hint.tests`.
+- **At the end of the hints.** Each Show me is proved to improve the result, so they can't go on for
+  ever. That there's always a next one until three stars relies on each known solution earning three,
+  which is tested.
 - **At damaged text.** Splitting it into entries, reading each one, the notice and setting the text
   aside are only tested, in `salvage.tests` and `damage.tests`.
 - **At the measurements.** The claims take their sizes from the code, such as the 1.3 m, the second
@@ -174,8 +199,9 @@ In what's kept:
   may not be the least possible.
 - That the plan on show is for the crossing that's picked.
 - All that the page draws and does: aiming, where people are between ticks, the replay's clock, the
-  moment at which a win is saved, hints, undo and links. `playback.tests` reads back a busy crossing,
-  and `game.tests` plays the page beside a plain model of plans, undo, stars and best plans.
+  moment at which a win is saved, a hint's words, fans and Undo step, the drawn gap, undo and links.
+  `playback.tests` reads back a busy crossing, and `game.tests` plays the page beside a plain model
+  of plans, undo, stars and best plans. A hint with no worker was only tried by hand.
 
 ## The code
 
@@ -184,10 +210,11 @@ It's all in site/src. The rules use whole millimeters, so a shared plan plays ou
 | | |
 |-|-|
 | The rules | `geometry`, `street`, `walker`, `courtesy`, `scene`, `run`, `puzzle`, the nine `puzzles`, `round`, `win`, `progress`, `salvage` |
-| Worked out for the page | `route`, `forecast`, `fate`, `pose`, `remarks`, `cast`, `wording`, `plan_text` |
+| Hints | `score`, `hint`, `leeway` |
+| Worked out for the page | `route`, `forecast`, `fate`, `miss`, `pose`, `remarks`, `cast`, `wording`, `plan_text` |
 | The page's state | `game`, `replay`, `hints`, `saves`, `address`, `keys` |
-| The picture | `board`, `scenery`, `signal`, `figure`, `aiming`, `playback`, `bubble` |
-| Round the picture | `app`, `panel`, `planner`, `legend`, `transport`, `outcome`, `log`, `badge`, `help` |
+| The picture | `board`, `scenery`, `signal`, `figure`, `aiming`, `playback`, `bubble`, `gap` |
+| Round the picture | `app`, `panel`, `planner`, `hint_line`, `legend`, `transport`, `outcome`, `log`, `badge`, `help` |
 
 The page uses Stet's look, icons, dialog, toasts, tooltips, shortcuts and extra/undo. It leaves out
 three parts that might have fitted:
