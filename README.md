@@ -178,9 +178,9 @@ In what's kept:
   `best_plan.tests` try those in random orders.
 - **At the choice among good hints.** That the aim is the middle of the widest run, that the group is
   the smallest, and how their ties go, are only tested, in `leeway.tests` and `hint.tests`.
-- **At the end of the hints.** Each Show me is proved to improve the result, so they can't go on for
-  ever. That there's always a next one until three stars relies on each known solution earning three,
-  which is tested.
+- **At the end of the hints.** Following a fresh hint is proved to improve the result, so they can't
+  go on for ever. That there's always a next one until three stars is only tested. It relies on each
+  known solution earning three.
 - **At damaged text.** Splitting it into entries, reading each one, the notice and setting the text
   aside are only tested, in `salvage.tests` and `damage.tests`.
 - **At the measurements.** The claims take their sizes from the code, such as the 1.3 m, the second

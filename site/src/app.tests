@@ -30,6 +30,7 @@ test "the page fits a phone, while planning and at the end" {
 }
 
 test "nothing that's pressed or typed at random breaks the page" {
-  set_time_limit(120s)
+  // Some of the presses ask for hints, which take seconds each in a test's build.
+  set_time_limit(300s)
   open_crossing(each(1, 7)).run_random_steps(60)
 }
