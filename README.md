@@ -25,6 +25,26 @@ back. Stars from before best plans were kept stay as they are, with no best plan
 
 It's written in Stet, whose pages are experimental. It has only been tried in Chromium.
 
+## Locks
+
+On a crossing with two or more walkers, each walker's card has a **Lock** button that toggles, and
+like the card's other controls, it picks them. While you're planning, **L** toggles it for the picked
+walker. A padlock shows on their card, and beside them on the street until you release.
+
+A locked walker keeps their heading and pace, whatever you press, type or drag. Their heading field,
+turn buttons and pace buttons are disabled. You can still pick them, but dragging or pressing an arrow
+key to aim them changes nothing, and one brief notice says "Ada is locked." Locking or unlocking
+during a drag first ends that drag, keeping its aim.
+
+Undo, Redo, **My best plan** and a change in another tab bring back a whole plan. They unlock each
+walker whose aim they change, and no other. Nothing else overrides a lock. So a hint is the same
+whoever is locked, but while its **Show me** would change a locked walker, "Unlock Ada first" takes
+that button's place.
+
+Locks belong to their tab. They aren't saved or put in links, and are no Undo step. Locking and
+unlocking never change a plan, a star, a best plan or a hint. Locks last through a release, in which a
+locked walker sidesteps like anyone else. Opening a crossing or reloading clears them.
+
 ## Hints
 
 A plan's **result** is how many of your walkers get home, and then its stars. A walker's **Hint**
