@@ -93,14 +93,8 @@ task follow_other_tabs {
 pub fn set_aim(who: Size, aim: Aim) {
   select(who)
   before = @version
-  put_aim(who, aim)
+  @current.set_aim(who, aim)
   finish_change(before)
-}
-
-fn put_aim(who: Size, aim: Aim) {
-  var aimed = copy @plan
-  aimed[who] = aim
-  @current.set_plan(aimed)
 }
 
 fn finish_change(before: Version) {
@@ -212,7 +206,7 @@ pub fn move_drag(point: Point) {
   origin = @puzzle.party[@selected].position
   if point.is_within(grip_radius, origin) { return }
 
-  put_aim(@selected, Aim { ..@plan[@selected], heading: point.minus(origin).heading() })
+  @current.set_aim(@selected, Aim { ..@plan[@selected], heading: point.minus(origin).heading() })
 }
 
 pub fn end_drag() {

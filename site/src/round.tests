@@ -66,3 +66,47 @@ test "an answer that comes after its question was abandoned is ignored" {
   round.answer(answer)
   expect round.hint is none
 }
+
+test "a locked walker keeps their aim, until a whole plan changes it" {
+  crossing = puzzles.all[6]
+  var round = Round(crossing, crossing.solution())
+  round.toggle_lock(0)
+  round.toggle_lock(1)
+  for who in 0..3 { round.set_aim(who, Aim { heading: 5, pace: :amble }) }
+  expect round.plan.map(aim => aim.heading) == [334, 21, 5]
+
+  var plan = crossing.solution()
+  plan[1] = each(Aim { heading: 22, pace: :walk }, Aim { heading: 21, pace: :amble })
+  round.set_plan(plan)
+  expect round.plan == plan and round.is_locked == [true, false, false]
+}
+
+test "a lone walker can't be locked, and a replay leaves the locks as they are" {
+  var alone = Round(puzzles.all[0], puzzles.all[0].solution())
+  alone.toggle_lock(0)
+  expect alone.is_locked == [false]
+
+  var round = Round(puzzles.all[3], puzzles.all[3].solution())
+  round.toggle_lock(0)
+  round.release()
+  round.toggle_lock(each(0, 1))
+  round.set_plan(puzzles.all[3].opening_plan())
+  expect round.stars == 3
+  round.return_to_plan()
+  expect round.is_locked == [true, false]
+}
+
+test "a hint isn't followed while it would change a locked walker" {
+  var (round, answer) = round_with_question()
+  for who in 0..2 { round.toggle_lock(who) }
+  round.answer(answer)
+  round.follow_hint()
+  expect round.locked_against_hint() == [0] and round.plan == answer.question.plan
+
+  round.toggle_lock(0)
+  round.follow_hint()
+  expect round.plan == answer.goal and round.is_locked == [false, true]
+
+  round.toggle_lock(0)
+  expect round.locked_against_hint() == []
+}
