@@ -38,6 +38,7 @@ var drag: Drag? = none
 pub live puzzle = @current.puzzle
 pub live plan = @current.plan
 pub live is_released = @current.is_released
+pub live can_lock = @current.can_lock()
 pub live can_undo = @history.can_undo()
 pub live can_redo = @history.can_redo()
 pub live run = @puzzle.run(@plan)
@@ -56,6 +57,8 @@ pub live crowd_alone = Run(@puzzle.street, @puzzle.crowd, @puzzle.green_ticks)
 tested claim @puzzle.title == puzzles.all[@puzzle_index].title
 
 pub fn person(who: Size) -> Person { cast.person(who, @puzzle.party.size) }
+
+pub fn is_locked(who: Size) -> Bool { @current.is_locked[who] }
 
 pub fn open(index: Size) {
   end_drag()
@@ -165,6 +168,12 @@ pub fn return_to_plan() { @current.return_to_plan() }
 pub fn select(who: Size) {
   end_drag()
   @selected = who
+}
+
+// Picking the walker ends any drag first, so an interrupted one can't move them once they're locked.
+pub fn toggle_lock(who: Size) {
+  select(who)
+  @current.toggle_lock(who)
 }
 
 pub fn set_heading(who: Size, heading: Heading) { set_aim(who, Aim { ..@plan[who], heading }) }

@@ -1,19 +1,9 @@
 import test_tabs { BrowserTab, css, open_tab, wait }
-import ./page_helpers { aim, ask_hint, heading_of, open_crossing, run_to_end }
+import ./page_helpers { aim, ask_hint, heading_of, open_crossing, plan_of, run_to_end }
 
 with test_tabs
 
 fn said(tab: BrowserTab) -> List<Text> { tab.texts(css(".hint p")) }
-
-// The plan on show, as a link would have it.
-fn plan_of(tab: BrowserTab) -> Text {
-  paces = tab.texts(css(".segmented [aria-pressed=true]"))
-  List
-    .filled_by(paces.size, who => {
-      "{heading_of(tab, ["Ada", "Bo", "Cy"][who])}.{paces[who].lower_ascii()}"
-    })
-    .join("-")
-}
 
 test "a hint gives one walker's pace and a fan of headings, and changes nothing" {
   tab = open_crossing(4)

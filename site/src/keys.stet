@@ -8,6 +8,7 @@ pub type Action =
   | turn(Int)
   | change_pace(Int)
   | pick(Size)
+  | toggle_lock
   | undo
   | redo
   | release
@@ -31,6 +32,10 @@ fn planning_commands() -> List<Command<Action>> {
     Command { id: :undo, label: "Undo", keys: "mod+z" },
     Command { id: :redo, label: "Redo", keys: "mod+shift+z" },
   ]
+  if game.can_lock {
+    listed.push(Command { id: :toggle_lock, label: "Lock or unlock", keys: "l" })
+  }
+
   for who in 0..game.plan.size {
     listed.push(Command {
       id: :pick(who),
@@ -57,12 +62,13 @@ pub fn press(event: KeyEvent) {
   pressed = @listener.press(event, @commands) else return
 
   // A held key goes on turning or skipping, but it doesn't flip a switch back and forth.
-  if event.repeat and pressed is :release | :adjust | :play { return }
+  if event.repeat and pressed is :release | :adjust | :play | :toggle_lock { return }
 
   match pressed {
     :turn(degrees) => game.turn(game.selected, degrees)
     :change_pace(steps) => change_pace(steps)
     :pick(who) => game.select(who)
+    :toggle_lock => game.toggle_lock(game.selected)
     :undo => game.undo_change()
     :redo => game.redo_change()
     :release => replay.release()

@@ -13,6 +13,16 @@ pub fn heading_field(name: Str) -> Text { "{name}'s heading, in degrees from nor
 
 pub fn heading_of(tab: BrowserTab, name: Str) -> Text { tab.value(heading_field(name)) }
 
+// The plan on show, as a link would have it.
+pub fn plan_of(tab: BrowserTab) -> Text {
+  paces = tab.texts(css(".segmented [aria-pressed=true]"))
+  List
+    .filled_by(paces.size, who => {
+      "{heading_of(tab, ["Ada", "Bo", "Cy"][who])}.{paces[who].lower_ascii()}"
+    })
+    .join("-")
+}
+
 pub fn aim(tab: BrowserTab, name: Str, heading: Str) {
   tab.type(heading_field(name), heading)
   tab.press("enter")

@@ -12,13 +12,17 @@
   background: var(--card);
 }
 .party .selected { border-color: var(--tint); box-shadow: 0 0 0 1.5px var(--tint) }
-.name { font-size: 1.1rem; text-align: start }
+.name { display: flex; align-items: center; justify-content: start; gap: 0.4rem; font-size: 1.1rem }
+.name :global(.padlock) { width: 1.1rem; height: 1.1rem }
 
 .heading { display: flex; grid-column: 2 / -1; align-items: center; gap: 0.15rem }
 .heading input { width: 3.4rem; font-variant-numeric: tabular-nums; text-align: center }
 
-.segmented { display: flex; grid-column: 1 / -1; width: auto }
+.switches { display: flex; grid-column: 1 / -1; gap: 0.6rem }
+.segmented { display: flex; flex: 1; width: auto }
 .segmented button { flex: 1 }
+.lock { height: auto; min-height: 0; padding-block: 0 }
+.lock[aria-pressed="true"] { background: var(--foreground); color: var(--paper) }
 
 .outlook, .history, .best { margin: 0; font-size: 0.8125rem }
 .outlook { grid-column: 1 / 3; color: var(--muted-foreground) }

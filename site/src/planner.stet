@@ -34,20 +34,35 @@ pub view Planner() {
 
 view Controls(who: Size, aim: Aim) {
   person = game.person(who)
+  is_locked = game.is_locked(who)
 
   <li class={person.tint()} class.selected={who == game.selected} on.pointerdown={game.select(who)}>
     <button class="plain name" aria-pressed={who == game.selected} on.click={game.select(who)}>
       <Badge person={person}/>
+      if is_locked { <Icon name={icons.lock} class="padlock"/> }
     </button>
-    <HeadingField who={who} name={person.name} heading={aim.heading}/>
-    <div class="segmented" role="group" aria-label="{person.name}'s pace">
-      for pace in Pace.all {
+    <HeadingField who={who} name={person.name} heading={aim.heading} is_locked={is_locked}/>
+    <div class="switches">
+      <div class="segmented" role="group" aria-label="{person.name}'s pace">
+        for pace in Pace.all {
+          <button
+            aria-label="{pace.label}, {person.name}"
+            aria-pressed={pace == aim.pace}
+            disabled={is_locked}
+            on.click={game.set_pace(who, pace)}
+          >
+            {pace.label}
+          </button>
+        }
+      </div>
+      if game.can_lock {
         <button
-          aria-label="{pace.label}, {person.name}"
-          aria-pressed={pace == aim.pace}
-          on.click={game.set_pace(who, pace)}
+          class="lock"
+          aria-label="Lock {person.name}"
+          aria-pressed={is_locked}
+          on.click={game.toggle_lock(who)}
         >
-          {pace.label}
+          "Lock"
         </button>
       }
     </div>
@@ -69,19 +84,30 @@ fn outlook(forecast: Forecast) -> Text {
   }
 }
 
-view HeadingField(who: Size, name: Str, heading: Int) {
+view HeadingField(who: Size, name: Str, heading: Int, is_locked: Bool) {
   <div class="heading">
-    <button class="ghost icon" aria-label="Turn {name} left" on.click={game.turn(who, -1)}>
+    <button
+      class="ghost icon"
+      aria-label="Turn {name} left"
+      disabled={is_locked}
+      on.click={game.turn(who, -1)}
+    >
       <Icon name={icons.rotate_ccw}/>
     </button>
     <input
       inputmode="numeric"
       aria-label="{name}'s heading, in degrees from north"
       value={heading}
+      disabled={is_locked}
       on.change={game.set_heading(who, value.floor_mod(360))}
     />
     <span aria-hidden="true">"°"</span>
-    <button class="ghost icon" aria-label="Turn {name} right" on.click={game.turn(who, 1)}>
+    <button
+      class="ghost icon"
+      aria-label="Turn {name} right"
+      disabled={is_locked}
+      on.click={game.turn(who, 1)}
+    >
       <Icon name={icons.rotate_cw}/>
     </button>
   </div>

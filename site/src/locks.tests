@@ -1,0 +1,214 @@
+// Locking a walker, as the page offers it.
+import test_tabs { BrowserTab, css, open_tab }
+import ./page_helpers { aim, heading_field, open_crossing, plan_of, point_to, run_to_end }
+
+with test_tabs
+
+// Those whose cards have a padlock, which must be just those whose Lock is pressed.
+fn locked(tab: BrowserTab) -> List<Text> {
+  party: List<Text> = ["Ada", "Bo", "Cy"]
+  names = party[..tab.count(css(".lock"))].filter(
+    name => tab.attribute("Lock {name}", "aria-pressed") == "true"
+  )
+  expect tab.texts(css(".name:has(.padlock)")).map(badge => Text(badge[2..])) == names
+  names
+}
+
+// Of a walker's heading field, two turn buttons and three pace buttons.
+fn disabled_count(tab: BrowserTab, name: Str) -> Int {
+  controls: List<Text> = [
+    heading_field(name),
+    "Turn {name} left",
+    "Turn {name} right",
+    "Amble, {name}",
+    "Walk, {name}",
+    "Hurry, {name}",
+  ]
+  controls.count(control => tab.is_disabled(control))
+}
+
+fn picked(tab: BrowserTab) -> List<Text> { tab.texts(css(".name[aria-pressed=true]")) }
+
+test "a locked walker keeps their aim, whatever is pressed or dragged" {
+  tab = open_crossing(4)
+  tab.click("Lock Ada")
+  for key in ["left", "shift+right", "up"] { tab.press(key) }
+  point_to(tab, 8000, -6000)
+  tab.pointer_down()
+  point_to(tab, -3000, 3000)
+  tab.pointer_up()
+  expect plan_of(tab) == "133.walk-47.walk" and locked(tab) == ["Ada"]
+  expect disabled_count(tab, "Ada") == 6 and disabled_count(tab, "Bo") == 0
+  expect tab.stored(:local, "progress") is none and tab.is_disabled("Undo")
+
+  for key in ["l", "right"] { tab.press(key) }
+  expect plan_of(tab) == "134.walk-47.walk"
+    and locked(tab) == []
+    and disabled_count(tab, "Ada") == 0
+}
+
+test "a lock isn't in a link, and lasts through a win" {
+  tab = open_crossing(4)
+  aim(tab, "Ada", "119")
+  tab.click("Hurry, Ada")
+  tab.click("Lock Ada")
+  aim(tab, "Bo", "102")
+  tab.click("Copy a link to this plan")
+  expect (tab.copied() else "").ends_with("/?crossing=4&plan=119.hurry-102.walk")
+  expect locked(open_tab("/?crossing=4&plan=119.hurry-102.walk")) == []
+
+  run_to_end(tab)
+  tab.press("l")
+  expect tab.count(css(".stars .earned")) == 3
+  tab.click("Adjust the plan")
+  expect locked(tab) == ["Ada"]
+}
+
+test "Undo and Redo unlock just the walkers whom they change" {
+  tab = open_crossing(4)
+  aim(tab, "Ada", "119")
+  tab.click("Lock Ada")
+  tab.click("Turn Bo right")
+  tab.click("Undo")
+  expect plan_of(tab) == "119.walk-47.walk" and locked(tab) == ["Ada"]
+  tab.click("Undo")
+  expect plan_of(tab) == "133.walk-47.walk" and locked(tab) == []
+  tab.click("Redo")
+  expect plan_of(tab) == "119.walk-47.walk" and locked(tab) == []
+
+  for name in ["Ada", "Bo"] { tab.click("Lock {name}") }
+  tab.click("Redo")
+  expect plan_of(tab) == "119.walk-48.walk" and locked(tab) == ["Ada"]
+}
+
+test "My best plan unlocks just the walkers whom it changes" {
+  tab = open_tab("/?crossing=7&plan=334.hurry-21.walk-320.walk")
+  run_to_end(tab)
+  for button in ["Adjust the plan", "Turn Bo right", "Lock Ada", "Lock Bo"] { tab.click(button) }
+  expect plan_of(tab) == "334.hurry-22.walk-320.walk" and locked(tab) == ["Ada", "Bo"]
+  tab.click("My best plan")
+  expect plan_of(tab) == "334.hurry-21.walk-320.walk" and locked(tab) == ["Ada"]
+}
+
+test "another tab has its own locks, and its changes unlock just the walkers whom they change" {
+  (first, second) = (open_crossing(4), open_crossing(4))
+  first.click("Lock Ada")
+  expect locked(second) == []
+  second.click("Turn Bo right")
+  expect plan_of(first) == "133.walk-48.walk" and locked(first) == ["Ada"]
+  second.click("Turn Ada right")
+  expect plan_of(first) == "134.walk-48.walk" and locked(first) == []
+}
+
+test "another tab's change during a replay unlocks its walker once it's shown" {
+  (first, second) = (open_crossing(4), open_crossing(4))
+  for button in ["Lock Ada", "Lock Bo", "Release"] { first.click(button) }
+  second.click("Amble, Bo")
+  first.click("Adjust the plan")
+  expect plan_of(first) == "133.walk-47.amble" and locked(first) == ["Ada"]
+}
+
+test "locking ends a drag, and keeps its aim as one saved step" {
+  tab = open_crossing(4)
+  point_to(tab, 8000, -6000)
+  tab.pointer_down()
+  tab.press("l")
+  point_to(tab, 0, 5000)
+  tab.pointer_up()
+  expect plan_of(tab) == "90.walk-47.walk" and locked(tab) == ["Ada"]
+  expect plan_of(open_crossing(4)) == "90.walk-47.walk"
+  tab.click("Undo")
+  expect plan_of(tab) == "133.walk-47.walk" and tab.is_disabled("Undo")
+}
+
+test "a touch that's interrupted after a lock doesn't put the aim back" {
+  tab = open_crossing(4)
+  tab.finger_down(css("#board"), 8000, -6000)
+  name = each("Ada", "Bo")
+  tab.press_in("Lock {name}", "enter")
+  tab.cancel_touch()
+  expect plan_of(tab) == "90.walk-47.walk" and locked(tab) == [name]
+}
+
+test "opening a crossing or reloading clears the locks" {
+  tab = open_crossing(4)
+  tab.click("Lock Bo")
+  expect locked(tab) == ["Bo"]
+  match each("another", "the same", "reload") {
+    "another" => {
+      tab.click("Crossing 5")
+      expect locked(tab) == []
+      tab.click("Crossing 4")
+    }
+    "the same" => tab.click("Crossing 4")
+    else => tab.reload()
+  }
+
+  expect locked(tab) == []
+}
+
+test "a lone walker has no lock" {
+  tab = open_crossing(1)
+  for key in ["l", "right"] { tab.press(key) }
+  expect tab.count(css(".lock, .padlock")) == 0 and plan_of(tab) == "46.walk"
+}
+
+test "locking a link's plan doesn't save it" {
+  tab = open_tab("/?crossing=4&plan=200.walk-300.amble")
+  for key in ["l", "left", "l"] { tab.press(key) }
+  expect plan_of(tab) == "200.walk-300.amble" and tab.stored(:local, "progress") is none
+}
+
+test "a locked walker can be picked by their card, their number or their place on the street" {
+  tab = open_crossing(4)
+  tab.click("Lock Bo")
+  expect picked(tab) == ["2 Bo"]
+  tab.press("1")
+  match each("card", "number", "street") {
+    "card" => tab.click("2 Bo")
+    "number" => tab.press("2")
+    else => {
+      tab.finger_down(css("#board"), -6500, 6000)
+      tab.finger_up()
+    }
+  }
+
+  expect picked(tab) == ["2 Bo"] and locked(tab) == ["Bo"]
+}
+
+test "a held L locks once" {
+  tab = open_crossing(4)
+  tab.key_down("l")
+  tab.key_repeat("l")
+  tab.key_up("l")
+  expect locked(tab) == ["Ada"]
+}
+
+test "the keys still work after L has disabled the button that had the focus" {
+  test_tabs.browser_only()
+  tab = open_crossing(4)
+  tab.press_in("Hurry, Ada", "enter")
+  for key in ["l", "2", "l"] { tab.press(key) }
+  expect locked(tab) == ["Ada", "Bo"]
+  for key in ["tab", "space"] { tab.press(key) }
+  expect locked(tab) == ["Bo"] and tab.is_focused("Lock Ada")
+}
+
+test "a heading that's being typed is set before the lock" {
+  tab = open_crossing(4)
+  tab.type(heading_field("Ada"), "119")
+  each(tab.click("Lock Ada"), tab.tap("Lock Ada"))
+  expect plan_of(tab) == "119.walk-47.walk" and locked(tab) == ["Ada"]
+}
+
+test "the locks fit a phone, and move nothing" {
+  tab = open_crossing(9)
+
+  // The window is tall, so that a tap doesn't scroll it.
+  tab.resize(320, 1200)
+  places = tab.bounding_boxes(css(".party li, .person, .lock, .heading"))
+  for name in ["Ada", "Bo", "Cy"] { tab.tap("Lock {name}") }
+  expect locked(tab) == ["Ada", "Bo", "Cy"]
+  expect tab.bounding_boxes(css(".party li, .person, .lock, .heading")) == places
+  expect not tab.overflows_horizontally(css("html, .party li, .switches, .name"))
+}
