@@ -1,5 +1,6 @@
 // Which puzzle is open, and the player's plan for it.
 import extra/undo
+import widgets/toasts
 import ./cast { Person }
 import ./forecast
 import ./geometry { Heading, Point }
@@ -35,6 +36,10 @@ pub var last_trails: List<List<Point>> = []
 data Drag { pointer: Int, before: Version }
 var drag: Drag? = none
 
+// The locked walker whom the player tried to aim, for as long as a notice says so.
+var refused: Size? = none
+live is_refusal_true = @refused is some(who) and is_locked(who) and not @is_released
+
 pub live puzzle = @current.puzzle
 pub live plan = @current.plan
 pub live is_released = @current.is_released
@@ -63,6 +68,7 @@ pub fn is_locked(who: Size) -> Bool { @current.is_locked[who] }
 pub fn open(index: Size) {
   end_drag()
   @selected = 0
+  @refused = none
   @last_trails = []
   @history.clear()
   @puzzle_index = index
@@ -96,8 +102,29 @@ task follow_other_tabs {
 pub fn set_aim(who: Size, aim: Aim) {
   select(who)
   before = @version
-  @current.set_aim(who, aim)
+  put_aim(who, aim)
   finish_change(before)
+}
+
+fn put_aim(who: Size, aim: Aim) {
+  @current.set_aim(who, aim)
+  say_if_locked(who)
+}
+
+pub fn say_if_locked(who: Size) {
+  if is_locked(who) { @refused = who }
+}
+
+// There's one notice at a time, and it doesn't outlast its lock. Only a toast that has a button can
+// be waited for or taken away, so this has an empty one, which style.css hides.
+task show_refusal {
+  restart on @refused, @is_refusal_true
+
+  if @refused is some(who) and @is_refusal_true {
+    _ = await toasts.show_with_button("{person(who).name} is locked.", "", duration: 5s)
+  }
+
+  @refused = none
 }
 
 fn finish_change(before: Version) {
@@ -215,7 +242,7 @@ pub fn move_drag(point: Point) {
   origin = @puzzle.party[@selected].position
   if point.is_within(grip_radius, origin) { return }
 
-  @current.set_aim(@selected, Aim { ..@plan[@selected], heading: point.minus(origin).heading() })
+  put_aim(@selected, Aim { ..@plan[@selected], heading: point.minus(origin).heading() })
 }
 
 pub fn end_drag() {

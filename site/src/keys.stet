@@ -79,6 +79,8 @@ pub fn press(event: KeyEvent) {
 }
 
 fn change_pace(steps: Int) {
+  // This is said even when there's no faster or slower pace.
+  game.say_if_locked(game.selected)
   pace = Pace.all.get(Int(game.plan[game.selected].pace) + steps) else return
   game.set_pace(game.selected, pace)
 }

@@ -1,5 +1,5 @@
 // Locking a walker, as the page offers it.
-import test_tabs { BrowserTab, css, open_tab }
+import test_tabs { BrowserTab, css, open_tab, wait }
 import ./page_helpers { aim, heading_field, open_crossing, plan_of, point_to, run_to_end }
 
 with test_tabs
@@ -27,6 +27,8 @@ fn disabled_count(tab: BrowserTab, name: Str) -> Int {
   controls.count(control => tab.is_disabled(control))
 }
 
+fn notices(tab: BrowserTab) -> List<Text> { tab.texts(css(".toast")) }
+
 fn picked(tab: BrowserTab) -> List<Text> { tab.texts(css(".name[aria-pressed=true]")) }
 
 test "a locked walker keeps their aim, whatever is pressed or dragged" {
@@ -38,6 +40,7 @@ test "a locked walker keeps their aim, whatever is pressed or dragged" {
   point_to(tab, -3000, 3000)
   tab.pointer_up()
   expect plan_of(tab) == "133.walk-47.walk" and locked(tab) == ["Ada"]
+  expect notices(tab) == ["Ada is locked. ×"]
   expect disabled_count(tab, "Ada") == 6 and disabled_count(tab, "Bo") == 0
   expect tab.stored(:local, "progress") is none and tab.is_disabled("Undo")
 
@@ -173,7 +176,55 @@ test "a locked walker can be picked by their card, their number or their place o
     }
   }
 
-  expect picked(tab) == ["2 Bo"] and locked(tab) == ["Bo"]
+  expect picked(tab) == ["2 Bo"] and locked(tab) == ["Bo"] and notices(tab) == []
+}
+
+test "each way of aiming a locked walker gives a brief notice" {
+  tab = open_tab("/?crossing=4&plan=133.walk-47.hurry")
+  tab.click("Dismiss")
+  tab.click("Lock Bo")
+  match each("left", "shift+right", "down", "up", "touch") {
+    "touch" => tab.finger_down(css("#board"), 0, 0)
+    key => tab.press(key)
+  }
+
+  expect notices(tab) == ["Bo is locked. ×"] and plan_of(tab) == "133.walk-47.hurry"
+  wait(6s)
+  expect notices(tab) == []
+}
+
+test "there's one notice at a time, about the last who was refused" {
+  tab = open_crossing(4)
+  for key in ["l", "left", "2", "l", "left"] { tab.press(key) }
+  expect notices(tab) == ["Bo is locked. ×"]
+
+  // A toast stays while the pointer is on it.
+  match each("wait", "hover", "dismiss") {
+    "wait" => wait(6s)
+    "hover" => {
+      tab.hover(css(".toast"))
+      wait(6s)
+    }
+    else => tab.click("Dismiss")
+  }
+
+  tab.press("left")
+  expect notices(tab) == ["Bo is locked. ×"]
+}
+
+test "a notice goes with its lock, or at a release, and doesn't come back" {
+  tab = open_crossing(7)
+  tab.click("Lock Cy")
+  tab.press("left")
+  expect notices(tab) == ["Cy is locked. ×"]
+  for button in each(
+    ["Lock Cy", "Lock Cy"],
+    ["Release", "Adjust the plan"],
+    ["Crossing 1", "Crossing 7"],
+  ) {
+    tab.click(button)
+    expect notices(tab) == []
+  }
 }
 
 test "a held L locks once" {
@@ -185,8 +236,11 @@ test "a held L locks once" {
 }
 
 test "the keys still work after L has disabled the button that had the focus" {
-  test_tabs.browser_only()
   tab = open_crossing(4)
+
+  // A touch moves the test to Chromium, whose handling of the focus is what's in question.
+  tab.finger_down(css("#board"), -6500, -6000)
+  tab.finger_up()
   tab.press_in("Hurry, Ada", "enter")
   for key in ["l", "2", "l"] { tab.press(key) }
   expect locked(tab) == ["Ada", "Bo"]
