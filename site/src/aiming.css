@@ -8,6 +8,10 @@ path, polyline { fill: none; stroke-linecap: round; stroke-linejoin: round }
 .grip circle { fill: var(--tint); stroke: var(--ink); stroke-width: 60 }
 .grip path { stroke: var(--ink); stroke-width: 100 }
 
+.padlock circle { fill: var(--ink); stroke: var(--cream); stroke-width: 60 }
+.padlock path { stroke: var(--tint); stroke-width: 100 }
+.padlock rect { fill: var(--tint) }
+
 .crowd-route { stroke: #a3abba; stroke-width: 35 }
 .crowd-route .dots { stroke-width: 150 }
 .crowd-route path { stroke: #6b7384; stroke-width: 110 }

@@ -9,6 +9,7 @@ import ./run { Event }
 import ./walker { ticks_per_second }
 
 const fan_radius = 9000
+const padlock_distance = 1000
 
 pub view Layer() {
   for who in 0..game.plan.size {
@@ -26,6 +27,20 @@ pub view Layer() {
     for who, walker in game.run.scenes[0].walkers key who {
       <Figure person={game.person(who)} at={walker.position} heading={walker.aim.heading}/>
     }
+  </g>
+  for who in 0..game.plan.size {
+    if game.is_locked(who) { <Padlock who={who}/> }
+  }
+}
+
+// It's at the walker's back, where it hides neither their number nor their arrow.
+view Padlock(who: Size) {
+  at = game.puzzle.party[who].position.minus(geometry.along(game.plan[who].heading, padlock_distance))
+
+  <g class="padlock {game.person(who).tint()}" transform="translate({at.x} {at.y})">
+    <circle r="560"/>
+    <path d="M -160 -60 v -110 a 160 160 0 0 1 320 0 v 110"/>
+    <rect x="-280" y="-80" width="560" height="400" rx="70"/>
   </g>
 }
 

@@ -4,13 +4,17 @@ import ./page_helpers { aim, heading_field, open_crossing, plan_of, point_to, ru
 
 with test_tabs
 
-// Those whose cards have a padlock, which must be just those whose Lock is pressed.
+// Those whose Lock is pressed, who must be just those with a padlock on their card and the street.
 fn locked(tab: BrowserTab) -> List<Text> {
   party: List<Text> = ["Ada", "Bo", "Cy"]
   names = party[..tab.count(css(".lock"))].filter(
     name => tab.attribute("Lock {name}", "aria-pressed") == "true"
   )
   expect tab.texts(css(".name:has(.padlock)")).map(badge => Text(badge[2..])) == names
+  for who, name in party {
+    expect tab.count(css("#board .padlock.tint-{who}")) == names.count(other => other == name)
+  }
+
   names
 }
 
@@ -62,7 +66,7 @@ test "a lock isn't in a link, and lasts through a win" {
 
   run_to_end(tab)
   tab.press("l")
-  expect tab.count(css(".stars .earned")) == 3
+  expect tab.count(css(".stars .earned")) == 3 and tab.count(css(".padlock")) == 0
   tab.click("Adjust the plan")
   expect locked(tab) == ["Ada"]
 }
@@ -225,6 +229,12 @@ test "a notice goes with its lock, or at a release, and doesn't come back" {
     tab.click(button)
     expect notices(tab) == []
   }
+}
+
+test "the padlock on the street is a meter behind its walker" {
+  tab = open_tab("/?crossing=4&plan=133.walk-90.walk")
+  tab.click("Lock Bo")
+  expect tab.attribute(css("#board .padlock"), "transform") == "translate(-7500 6000)"
 }
 
 test "a held L locks once" {
