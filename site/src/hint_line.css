@@ -8,3 +8,4 @@ p { margin: 0; font-weight: 600 }
 .offer { display: flex; align-items: baseline; justify-content: space-between; gap: 0.5rem }
 .offer button { flex: none; font-size: inherit }
 .promise { font-weight: 400 }
+.blocked { text-align: end }

@@ -44,6 +44,7 @@ view Answer(hint: Hint) {
 
 view Aims(hint: Hint, group: [Size], promise: Score) {
   names = wording.list(group.map(who => name_of(who)))
+  locked = game.current.locked_against_hint().map(who => name_of(who))
 
   if group.size > 1 { <p>"{names} must change together."</p> }
   for who in group {
@@ -54,13 +55,17 @@ view Aims(hint: Hint, group: [Size], promise: Score) {
   }
   <div class="offer">
     <p class="promise">{promised(promise, hint.goal.size)}</p>
-    <button
-      class="link"
-      aria-label="Show me {names}'s answer"
-      on.click={game.follow_hint(hint.question.who)}
-    >
-      "Show me"
-    </button>
+    if locked.is_empty() {
+      <button
+        class="link"
+        aria-label="Show me {names}'s answer"
+        on.click={game.follow_hint(hint.question.who)}
+      >
+        "Show me"
+      </button>
+    } else {
+      <p class="blocked">"Unlock {wording.list(locked)} first"</p>
+    }
   </div>
 }
 

@@ -282,3 +282,47 @@ test "the controls below a hint stay put as it comes and goes" {
   tab.click("Turn Bo right")
   expect has_no_hint(tab) and tab.bounding_box("Turn Bo right") == place
 }
+
+test "a locked walker gets the same hint, but no Show me until they're unlocked" {
+  tab = open_two_of_us()
+  for button in each(
+    ["Lock Ada", "Lock Bo", "Hint for Ada"],
+    ["Hint for Ada", "Lock Ada", "Lock Bo"],
+  ) {
+    tab.click(button)
+  }
+
+  wait(1s)
+  expect said(tab) == amble_north + ["Unlock Ada first"] and tab.count(css(".fan")) == 1
+  expect not tab.is_visible("Show me Ada's answer")
+
+  tab.click("Lock Ada")
+  tab.click("Show me Ada's answer")
+  expect plan_of(tab) == "353.amble-64.hurry" and tab.texts(css(".name:has(.padlock)")) == ["2 Bo"]
+
+  // Now the hint would change nobody, so a lock isn't in its way.
+  tab.click("Lock Ada")
+  expect said(tab) == amble_north and tab.is_visible("Show me Ada's answer")
+}
+
+test "a group's Show me waits for just the locked walkers whom it would change" {
+  set_time_limit(120s)
+  tab = open_tab("/?crossing=7&plan=291.hurry-12.walk-323.walk")
+  ask_hint(tab, "Cy")
+  tab.resize(320, 640)
+  for name in ["Ada", "Bo", "Cy"] { tab.click("Lock {name}") }
+  expect tab.texts(css(".blocked")) == ["Unlock Ada and Bo first"]
+  expect not tab.overflows_horizontally(css("html, .hint"))
+
+  tab.click("Lock Ada")
+  aim(tab, "Ada", "334")
+  tab.click("Lock Ada")
+  expect tab.texts(css(".blocked")) == ["Unlock Bo first"] and tab.count(css(".hint button")) == 0
+
+  tab.click("Lock Bo")
+  tab.click("Show me Ada and Bo's answer")
+  expect plan_of(tab) == "334.hurry-21.walk-323.walk"
+  expect tab.texts(css(".name:has(.padlock)")) == ["1 Ada", "3 Cy"]
+  run_to_end(tab)
+  expect tab.count(css(".stars .earned")) == 2
+}
