@@ -276,3 +276,56 @@ test "the locks fit a phone, and move nothing" {
   expect tab.bounding_boxes(css(".party li, .person, .lock, .heading")) == places
   expect not tab.overflows_horizontally(css("html, .party li, .switches, .name"))
 }
+
+table Move | keys: Str {
+  pick_ada | "1"
+  pick_bo  | "2"
+  toggle   | "l"
+  turn     | "right"
+  slow     | "down"
+  undo     | "ctrl+z"
+  redo     | "ctrl+shift+z"
+  replay   | "r l r"
+}
+
+type Moves = List<(Bool, Move)> where it.size <= 8
+
+data Seen { aims: List<Text>, locked: List<Text>, history: (Bool, Bool) }
+
+fn look_at(tab: BrowserTab) -> Seen {
+  Seen {
+    aims: plan_of(tab).split('-').list().map(aim => Text(aim)),
+    locked: locked(tab),
+    history: (tab.is_disabled("Undo"), tab.is_disabled("Redo")),
+  }
+}
+
+test "in any order and in two tabs, only a whole plan moves someone who was locked" (moves: Moves) {
+  set_time_limit(120s)
+  tabs = [open_tab("/?crossing=6"), open_tab("/?crossing=6")]
+  for key in ["right", "l"] { tabs[0].press(key) }
+  var seen = tabs.map(tab => look_at(tab))
+  for (is_second, move) in moves {
+    mover = if is_second { 1 } else { 0 }
+    saved = tabs[mover].stored(:local, "progress")
+    for key in move.keys.split(' ') { tabs[mover].press(key) }
+    for at, tab in tabs {
+      (before, now) = (copy seen[at], look_at(tab))
+      unmoved = before.locked.filter(name => {
+        who = if name == "Ada" { 0 } else { 1 }
+        now.aims[who] == before.aims[who]
+      })
+
+      if at != mover or move is :undo | :redo {
+        expect now.locked == unmoved
+      } else if move is :toggle {
+        expect now.locked != before.locked and now == Seen { ..before, locked: now.locked }
+        expect tab.stored(:local, "progress") == saved
+      } else {
+        expect now.locked == before.locked and unmoved == before.locked
+      }
+
+      seen[at] = now
+    }
+  }
+}
