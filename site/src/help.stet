@@ -25,6 +25,10 @@ pub view HelpButton() {
       </header>
       <Rules/>
       <p>
+        <strong>"Lock a walker to leave their aim alone. "</strong>
+        "With two or more walkers, press Lock on a card, or L for the one who's picked, and again to unlock. They keep their heading and pace whatever you press or drag, even Show me, but still sidestep once released. Undo, Redo, My best plan and a change in another tab unlock anyone whose aim they change. Locks aren't saved."
+      </p>
+      <p>
         <strong>"Hints start from your plan, "</strong>
         "and cost no stars. Each gives a pace and a fan of headings that can get more of your walkers home, or earn more stars. It stays while you search the fan, and goes if you change anyone else. Show me sets the aim for you. If that walker can't do better alone, the hint says who can, or who must change together."
       </p>

@@ -277,6 +277,16 @@ test "the locks fit a phone, and move nothing" {
   expect not tab.overflows_horizontally(css("html, .party li, .switches, .name"))
 }
 
+test "the help tells of locks, and lists L just when it works" {
+  (number, is_released) = each((4, false), (4, true), (1, false))
+  tab = open_crossing(number)
+  if is_released { tab.click("Release") }
+  tab.click("How to play")
+  tab.click("Keys that work just now")
+  expect tab.is_visible("Lock a walker to leave their aim alone.")
+  expect tab.is_visible("Lock or unlock") == (number == 4 and not is_released)
+}
+
 table Move | keys: Str {
   pick_ada | "1"
   pick_bo  | "2"
