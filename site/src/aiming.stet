@@ -35,7 +35,9 @@ pub view Layer() {
 
 // It's at the walker's back, where it hides neither their number nor their arrow.
 view Padlock(who: Size) {
-  at = game.puzzle.party[who].position.minus(geometry.along(game.plan[who].heading, padlock_distance))
+  at = game.puzzle.party[who].position.minus(
+    geometry.along(game.plan[who].heading, padlock_distance)
+  )
 
   <g class="padlock {game.person(who).tint()}" transform="translate({at.x} {at.y})">
     <circle r="560"/>

@@ -16,6 +16,13 @@ import ./saves
 // The only way to release a plan also starts its replay from the top.
 claim never uses round.Round.release except [replay.release]
 
+// A whole plan can unlock a walker, so only these may set one. The first two never do unlock, and
+// game.stet says why an interrupted drag doesn't.
+claim never uses round.Round.set_plan except [
+  round.Round.set_aim, round.Round.follow_hint, game.undo_change, game.redo_change,
+  game.use_best_plan, game.follow_other_tabs, game.try_out, game.cancel_drag,
+]
+
 // Nothing is saved but by these two, which go through the methods of Progress.
 claim never uses Storage.set except [saves.keep_plan, saves.keep_win]
 

@@ -61,6 +61,11 @@ pub live crowd_alone = Run(@puzzle.street, @puzzle.crowd, @puzzle.green_ticks)
 
 tested claim @puzzle.title == puzzles.all[@puzzle_index].title
 
+// A drag never has a locked walker's aim to put back.
+tested claim if @drag is some(drag) {
+  every who in 0..@plan.size { not is_locked(who) or @plan[who] == drag.before.shown[who] }
+}
+
 pub fn person(who: Size) -> Person { cast.person(who, @puzzle.party.size) }
 
 pub fn is_locked(who: Size) -> Bool { @current.is_locked[who] }
@@ -197,7 +202,8 @@ pub fn select(who: Size) {
   @selected = who
 }
 
-// Picking the walker ends any drag first, so an interrupted one can't move them once they're locked.
+// Picking the walker ends any drag first, so an interrupted one can't move them once they're
+// locked.
 pub fn toggle_lock(who: Size) {
   select(who)
   @current.toggle_lock(who)
