@@ -7,8 +7,8 @@ aside. There are nine crossings, from one walker among three strangers to three 
 Drag on the street to aim a walker, choose their pace, and press **Release**. While you aim, a
 dashed line runs to just past their first sidestep. Afterward you can go back and forth through the
 replay, which lists who gave way to whom, and a loss says how near you came. Each walker has a hint
-that starts from your plan, the link button shares a plan, and **?** at the top has the rules and the
-keys. Plans and stars are kept in your browser.
+that starts from your plan, and you can lock one while you work on the others. The link button shares
+a plan, and **?** at the top has the rules and the keys. Plans and stars are kept in your browser.
 
 Each crossing saves your latest plan, which all your tabs show. Undo goes back through its changes,
 whichever tab made them. A plan from a link replaces yours only if you change it.
@@ -33,8 +33,9 @@ walker. A padlock shows on their card, and beside them on the street until you r
 
 A locked walker keeps their heading and pace, whatever you press, type or drag. Their heading field,
 turn buttons and pace buttons are disabled. You can still pick them, but dragging or pressing an arrow
-key to aim them changes nothing, and one brief notice says "Ada is locked." Locking or unlocking
-during a drag first ends that drag, keeping its aim.
+key to aim them changes nothing, and one brief notice says "Ada is locked." It goes after five seconds,
+or sooner with the lock or at a release. Locking or unlocking during a drag first ends that drag,
+keeping its aim.
 
 Undo, Redo, **My best plan** and a change in another tab bring back a whole plan. They unlock each
 walker whose aim they change, and no other. Nothing else overrides a lock. So a hint is the same
@@ -165,9 +166,21 @@ In hints:
   an aim that none of their others beats. If they can't, the hint names the first who can. It's for
   a group only if nobody can, and then has the known solution's aims. (`hint.stet`)
 - A hint stays through a release and through changes to the walkers that it aims, and goes at any
-  other change. Following it gives the promised result, whatever has changed meanwhile. (`round.stet`)
+  other change. Following it gives the promised result, whatever has changed meanwhile, unless it
+  would change a locked walker. Then it changes nothing at all. (`round.stet`)
 - An answer is taken only for the question that's still open, and a change, a release or a new
   question closes the last. Asking changes no plan and saves nothing. (`round.stet`, `game.stet`)
+
+In locks:
+
+- For as long as a walker is locked, their heading and pace don't change. Aiming them changes
+  nothing, and aiming anyone else while planning gives just that walker that aim. (`round.stet`)
+- A round starts with nobody locked. Toggling a lock flips just that one, and only while planning
+  with two or more walkers. It leaves the plan, its stars and the hint as they were. (`round.stet`)
+- A whole plan unlocks each walker whose aim it changes, and no other. Nothing else in a round takes
+  a lock away, not even a hint or a release. (`round.stet`)
+- Only Undo, Redo, **My best plan**, another tab, a link and an interrupted drag bring back a whole
+  plan. The compiler checks this for every handler. (`app.stet`)
 
 In what's kept:
 
@@ -196,6 +209,10 @@ In what's kept:
 - **At saved plans.** No claim says which plan is saved as the latest, or that it's kept through
   Undo, a link or another tab's changes, or what **My best plan** does. `saves.tests` and
   `best_plan.tests` try those in random orders.
+- **At the page's side of a lock.** That locking saves nothing, so that saved stars and best plans
+  stay, and is no Undo step, is only tested. So are that it ends a drag, that an interrupted drag
+  unlocks nobody, that another tab has its own locks, and that **Show me** is offered just when no
+  lock is in its way. `locks.tests` tries keys in random orders in two tabs.
 - **At the choice among good hints.** That the aim is the middle of the widest run, that the group is
   the smallest, and how their ties go, are only tested, in `leeway.tests` and `hint.tests`.
 - **At the end of the hints.** Following a fresh hint is proved to improve the result, so they can't
@@ -219,9 +236,10 @@ In what's kept:
   may not be the least possible.
 - That the plan on show is for the crossing that's picked.
 - All that the page draws and does: aiming, where people are between ticks, the replay's clock, the
-  moment at which a win is saved, a hint's words, fans and Undo step, the drawn gap, undo and links.
-  `playback.tests` reads back a busy crossing, and `game.tests` plays the page beside a plain model
-  of plans, undo, stars and best plans. A hint with no worker was only tried by hand.
+  moment at which a win is saved, a hint's words, fans and Undo step, the drawn gap, a lock's
+  controls, padlocks and notice, undo and links. `playback.tests` reads back a busy crossing, and
+  `game.tests` plays the page beside a plain model of plans, undo, stars and best plans. A hint with
+  no worker was only tried by hand.
 
 ## The code
 
