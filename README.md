@@ -124,7 +124,8 @@ and another if your walkers take no more sidesteps than par.
 
 ### Proved
 
-These hold for every street, crowd and plan, in any call that doesn't panic.
+These hold for every street, crowd and plan, unless the code stops with an error (a panic). They're
+about the rules that the page calls on. The next section says where the page itself is only tested.
 
 On the street:
 
@@ -165,22 +166,23 @@ In hints:
 - A plan needs no hint just if it has three stars. Otherwise a walker who can do better alone gets
   an aim that none of their others beats. If they can't, the hint names the first who can. It's for
   a group only if nobody can, and then has the known solution's aims. (`hint.stet`)
-- A hint stays through a release and through changes to the walkers that it aims, and goes at any
-  other change. Following it gives the promised result, whatever has changed meanwhile, unless it
-  would change a locked walker. Then it changes nothing at all. (`round.stet`)
-- An answer is taken only for the question that's still open, and a change, a release or a new
-  question closes the last. Asking changes no plan and saves nothing. (`round.stet`, `game.stet`)
+- A hint stays through a release, and goes when you change a walker that it gives no aim for. That
+  it stays while you try aims in its fan is only tested. (`round.stet`)
+- **Show me** gives the promised result, whatever has changed since the hint was given. If it would
+  change a locked walker, it changes nothing at all. (`round.stet`)
+- A search's answer is dropped if you've since changed the plan, released it or asked about someone
+  else. Asking changes no plan and saves nothing. (`round.stet`, `game.stet`)
 
 In locks:
 
 - For as long as a walker is locked, their heading and pace don't change. Aiming them changes
   nothing, and aiming anyone else while planning gives just that walker that aim. (`round.stet`)
-- A round starts with nobody locked. Toggling a lock flips just that one, and only while planning
+- A crossing opens with nobody locked. Toggling a lock flips just that one, and only while planning
   with two or more walkers. It leaves the plan, its stars and the hint as they were. (`round.stet`)
-- A whole plan unlocks each walker whose aim it changes, and no other. Nothing else in a round takes
-  a lock away, not even a hint or a release. (`round.stet`)
-- Only Undo, Redo, **My best plan**, another tab, a link and an interrupted drag bring back a whole
-  plan. The compiler checks this for every handler. (`app.stet`)
+- Bringing back a whole plan, as Undo does, unlocks each walker whose aim it changes, and no other.
+  Aiming, a hint and a release unlock nobody. (`round.stet`)
+- Only the code for Undo, Redo, **My best plan**, another tab, a link and an interrupted drag can
+  bring back a whole plan while a crossing stays open. (`app.stet`)
 
 In what's kept:
 
@@ -201,11 +203,14 @@ In what's kept:
 
 ### Where the proofs stop
 
-- **At the views.** The lists, figures and lines above are proved as values. That the page passes
-  the right ones to its views, and words and draws them rightly, is only tested.
-- **At the browser's storage.** The two calls in `saves.stet` that apply those steps to what's saved
-  are only tested. Stars and best plans can still be lost if the storage is cleared or their own
-  entry is damaged, and as Limits says.
+- **At what's shown.** The lists, figures and lines above are proved to be worked out rightly. That
+  the page shows the right ones, and words and draws them rightly, is only tested.
+- **At the controls.** That each key, button and touch does its own job, to the walker you meant, is
+  only tested. One that wrongly ran Undo, or opened the crossing afresh, could change a locked
+  walker or clear the locks, and no proof would notice.
+- **At the browser's storage.** Recording stars and plans is proved, but reading them from the
+  browser and writing them back is only tested. Stars and best plans can still be lost if the
+  storage is cleared or their own entry is damaged, and as Limits says.
 - **At saved plans.** No claim says which plan is saved as the latest, or that it's kept through
   Undo, a link or another tab's changes, or what **My best plan** does. `saves.tests` and
   `best_plan.tests` try those in random orders.
