@@ -1,6 +1,6 @@
 // Locking a walker, as the page offers it.
 import test_tabs { BrowserTab, css, open_tab, wait }
-import ./page_helpers { aim, heading_field, open_crossing, plan_of, point_to, run_to_end }
+import ./page_helpers { aim, heading_field, open_crossing, picked, plan_of, point_to, run_to_end }
 
 with test_tabs
 
@@ -32,8 +32,6 @@ fn disabled_count(tab: BrowserTab, name: Str) -> Int {
 }
 
 fn notices(tab: BrowserTab) -> List<Text> { tab.texts(css(".toast")) }
-
-fn picked(tab: BrowserTab) -> List<Text> { tab.texts(css(".name[aria-pressed=true]")) }
 
 test "a locked walker keeps their aim, whatever is pressed or dragged" {
   tab = open_crossing(4)

@@ -1,5 +1,5 @@
 // Steps that the page tests share.
-import test_tabs { BrowserTab, becomes_true, css, open_tab }
+import test_tabs { BrowserTab, becomes_true, css, open_blank_tab, open_tab }
 import ./cast
 import ./puzzles
 
@@ -8,6 +8,24 @@ pub fn open_crossing(number: Int) -> BrowserTab {
   tab.click("Crossing {number}")
   tab
 }
+
+pub fn open_sized(address: Str, width: Int, height: Int, has_touch: Bool = true) -> BrowserTab {
+  tab = open_blank_tab()
+  if has_touch { tab.add_touch_screen() }
+  tab.resize(width, height)
+  tab.visit(address)
+  tab
+}
+
+// Slides a finger down the screen from the middle of the target, or up it if `pixels` is negative.
+pub fn swipe(tab: BrowserTab, target: Str, pixels: F64) {
+  box = tab.bounding_box(target)
+  tab.finger_down(target, box.width / 2.0, box.height / 2.0)
+  tab.finger_move(target, box.width / 2.0, box.height / 2.0 + pixels)
+  tab.finger_up()
+}
+
+pub fn picked(tab: BrowserTab) -> List<Text> { tab.texts(css(".name[aria-pressed=true]")) }
 
 pub fn heading_field(name: Str) -> Text { "{name}'s heading, in degrees from north" }
 
