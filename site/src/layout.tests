@@ -1,6 +1,6 @@
 // Where the street and Release are, in windows of different shapes.
 import test_tabs { BrowserTab, css, wait }
-import ./page_helpers { open_sized, picked, plan_of, swipe }
+import ./page_helpers { open_sized, picked, plan_of, run_to_end, swipe }
 
 with test_tabs
 
@@ -50,4 +50,63 @@ test "a sideways phone shows the whole street from the start of a replay to its 
   }
 
   expect is_in_view(tab, css(street), 667, 375) and tab.count(css(".stars .earned")) == 3
+}
+
+// These run from the least to a large screen's, and lie on both sides of each change of layout.
+const widths: List<Int> = [320, 390, 559, 560, 666, 667, 740, 863, 864, 1024, 1920]
+const heights: List<Int> = [320, 375, 479, 480, 666, 862, 1200]
+
+fn is_wide(width: Int, height: Int) -> Bool { width > height and width >= 667 and height >= 375 }
+
+test "the street fits every window, and opens in view with Release in every wide one" {
+  set_time_limit(120s)
+
+  // The first has the longest advice, and the last has the most cards.
+  tab = open_sized("/?crossing={each(1, 9)}", 320, 320, has_touch: each(true, false))
+  for width in widths {
+    for height in heights {
+      tab.resize(width, height)
+      box = tab.bounding_box(css(street))
+      expect box.width <= F64(width) and box.height <= F64(height)
+      expect not tab.overflows_horizontally(css("html, header, .party li"))
+      if is_wide(width, height) {
+        expect is_in_view(tab, css(street), width, height)
+          and is_in_view(tab, "Release", width, height)
+      }
+    }
+  }
+}
+
+test "in a wide window, however far it was scrolled, releasing leaves the street in view" {
+  set_time_limit(120s)
+  (width, height) = each((667, 375), (800, 600), (932, 430), (1280, 500))
+  tab = open_sized("/?crossing=9", width, height)
+  for pixels in [120.0, 2000.0] {
+    tab.scroll_by(css(".actions"), 0, pixels)
+    tab.press("r")
+    expect tab.is_visible("Pause") and is_in_view(tab, css(street), width, height)
+    tab.click("Skip to the end")
+    expect is_in_view(tab, css(street), width, height)
+    tab.press("r")
+  }
+}
+
+test "in a wide window, however a crossing is opened, the street and Release are in view" {
+  set_time_limit(120s)
+  (width, height) = each((667, 375), (1280, 500))
+  tab = open_sized("/?crossing=7&plan=334.hurry-21.walk-320.walk", width, height)
+  tab.click("Dismiss")
+  run_to_end(tab)
+  tab.scroll_by(css(".actions"), 0, tab.bounding_box(css(".actions")).y)
+  match each("next", "number", "reload") {
+    "next" => tab.click("Next crossing")
+    "number" => tab.click("Crossing 9")
+    else => {
+      tab.click("Adjust the plan")
+      tab.scroll_by(css(".actions"), 0, 2000)
+      tab.reload()
+    }
+  }
+
+  expect is_in_view(tab, css(street), width, height) and is_in_view(tab, "Release", width, height)
 }
