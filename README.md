@@ -25,6 +25,13 @@ back. Stars from before best plans were kept stay as they are, with no best plan
 
 It's written in Stet, whose pages are experimental. It has only been tried in Chromium.
 
+## Windows and fingers
+
+The whole street fits any window that's at least 320 px each way. In one that's wider than it's high,
+from 560 px wide, the street is beside the cards, and stays in view while they scroll. From 667 by
+375 up, a crossing opens there with Release in view too. A drag on the street aims, and a swipe on
+the cards scrolls.
+
 ## Locks
 
 On a crossing with two or more walkers, each walker's card has a **Lock** button that toggles, and

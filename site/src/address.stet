@@ -10,6 +10,17 @@ import ./saves
 pub fn open(index: Size) {
   game.open(index)
   router.replace("?crossing={index + 1}")
+
+  scroll_to_start()
+}
+
+// Beside the board, the panel may have been scrolled past Release. This waits for a frame, since a
+// reload first puts the page back where it was.
+action scroll_to_start() {
+  restart if running
+
+  _ = await Window.next_frame()
+  if Window.matches_media("(orientation: landscape)") { Window.scroll("html", 0, 0) }
 }
 
 pub fn arrive() {

@@ -35,7 +35,8 @@ main {
   gap: 0.875rem 1.5rem;
   min-height: var(--board-size);
 }
-.stage { grid-area: stage }
+/* Beside the panel, the board stays in the window however far that's scrolled. */
+.stage { position: sticky; top: 0.5rem; grid-area: stage; align-self: start }
 .panel { display: flex; flex-direction: column; grid-area: panel; gap: 0.75rem }
 .brief { grid-area: brief }
 .brief h2 { margin: 0; font-size: 1.6rem; line-height: 1.2 }
@@ -48,13 +49,32 @@ main {
 }
 .brief p { margin: 0.375rem 0 0; color: var(--muted-foreground) }
 
-@media (width < 54rem) {
+/* In a small window, the board is above the panel. */
+@media (width < 54rem) or (height < 30rem) {
   .page { width: auto; max-width: 40rem; padding: 0 0.625rem 2rem }
   header { flex-wrap: wrap; gap: 0.25rem; height: auto; padding: 0.5rem 0 }
   h1 { font-size: 1.4rem }
   nav { order: 1; width: 100%; gap: 0 }
   main { grid-template: "brief" "stage" "panel" / minmax(0, 1fr); gap: 0.75rem }
+  .stage { position: static; justify-self: center; width: min(100%, 100svh - 1rem) }
   .brief h2 { font-size: 1.25rem }
   .brief small { display: none }
   .brief p { margin-top: 0.125rem; font-size: 0.875rem }
+
+  /* If it's a sideways one, the board has its whole height, with all the rest beside it. */
+  @media (orientation: landscape) and (width >= 35rem) {
+    .page {
+      --board-size: min(100svh - 1rem, 100vw - 20.5rem);
+      display: grid;
+      grid-template: "stage header" "stage brief" "stage panel" 1fr / var(--board-size) minmax(0, 23rem);
+      justify-content: center;
+      column-gap: 0.75rem;
+      max-width: none;
+      padding: 0.5rem;
+    }
+    header { grid-area: header; gap: 0; padding: 0 0 0.25rem }
+    main { display: contents }
+    .stage { position: sticky; width: 100% }
+    .panel { margin-top: 0.5rem }
+  }
 }

@@ -22,7 +22,7 @@ button:hover { background: var(--border) }
 .to-come { color: var(--muted-foreground) }
 .when { flex: none; width: 2.4rem; font-variant-numeric: tabular-nums; text-align: end }
 
-/* Beside the board, the list takes the room that's left and scrolls within it. */
-@media (width >= 54rem) {
+/* In a large window, the list takes the room that's left and scrolls within it. */
+@media (width >= 54rem) and (height >= 30rem) {
   ol { flex: 1 1 0; max-height: max-content; min-height: 3.5rem; overflow-y: auto }
 }

@@ -17,11 +17,11 @@ pub fn open_sized(address: Str, width: Int, height: Int, has_touch: Bool = true)
   tab
 }
 
-// Slides a finger down the screen from the middle of the target, or up it if `pixels` is negative.
-pub fn swipe(tab: BrowserTab, target: Str, pixels: F64) {
+// Slides a finger from the middle of the target, until it's this far below the top of the window.
+pub fn swipe(tab: BrowserTab, target: Str, to_y: F64) {
   box = tab.bounding_box(target)
   tab.finger_down(target, box.width / 2.0, box.height / 2.0)
-  tab.finger_move(target, box.width / 2.0, box.height / 2.0 + pixels)
+  tab.finger_move(target, box.width / 2.0, to_y - box.y)
   tab.finger_up()
 }
 
