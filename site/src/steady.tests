@@ -1,5 +1,5 @@
 // A button that's pressed again and again stays under the pointer.
-import test_tabs { BrowserTab, css }
+import test_tabs { BrowserTab, css, wait }
 import ./page_helpers { aim, ask_hint, open_sized, plan_of, run_to_end }
 
 with test_tabs
@@ -48,4 +48,93 @@ test "Undo stays put when a group's hint goes, so Redo isn't lost" {
   expect plan_of(tab) == "291.hurry-21.walk-320.walk"
   press_twice_in_place(tab, "Redo", has_touch)
   expect plan_of(tab) == "291.hurry-12.walk-323.walk"
+}
+
+// The page's height counts too, since a page that's scrolled to its end moves when it gets shorter.
+fn places_on_page(tab: BrowserTab) -> List<(F64, F64, F64, F64)> {
+  top = tab.bounding_box(css(".page")).y
+  tab.bounding_boxes(css(".page, .heading button, .segmented button, .history button"))
+    .map(box => (box.x, box.y - top, box.width, box.height))
+}
+
+// `shown` is a sentence on the cards, which the presses take away.
+fn expect_nothing_moves(tab: BrowserTab, shown: Str, presses: [Text]) {
+  wait(1s)
+  expect tab.is_visible(shown)
+  places = places_on_page(tab)
+  for button in presses {
+    tab.click(button)
+    expect places_on_page(tab) == places
+    expect not tab.overflows_horizontally(css("html, p.outlook"))
+  }
+
+  expect not tab.is_visible(shown)
+}
+
+data Scene {
+  crossing: Int = 6,
+  plan: Text,
+  first: List<Text> = [],
+  shown: Text,
+  presses: List<Text>,
+}
+
+// Crossing 6 is the quickest to search, and crossing 9 has the longest forecast.
+const scenes: List<Scene> = [
+  Scene {
+    crossing: 9,
+    plan: "54.walk-276.amble-37.walk",
+    shown: "Will step right for Dr. Haddad (14) at 2.0 s.",
+    presses: ["Walk, Bo", "Undo", "Turn Ada left", "Undo", "Redo", "Hurry, Bo"],
+  },
+  Scene {
+    plan: "321.walk-64.hurry",
+    first: ["Hint for Ada"],
+    shown: "Can get 1 of 2 home",
+    presses: ["Amble, Ada", "Undo", "Redo", "Turn Bo left"],
+  },
+  Scene {
+    plan: "321.walk-64.hurry",
+    first: ["Hint for Bo"],
+    shown: "Bo can't do better alone. Try Ada.",
+    presses: ["Amble, Bo"],
+  },
+  Scene {
+    plan: "354.hurry-33.hurry",
+    first: ["Turn Bo right", "Hint for Ada"],
+    shown: "This plan needs no hint.",
+    presses: ["Undo"],
+  },
+  Scene {
+    plan: "89.amble-269.amble",
+    first: ["Turn Ada right", "Turn Bo right", "Lock Ada", "Lock Bo", "Hint for Ada"],
+    shown: "Unlock Ada and Bo first",
+    presses: ["Undo", "Undo", "Redo"],
+  },
+]
+
+test "whatever a turn, a pace, Undo or Redo does to the words on the cards, none of them moves" {
+  set_time_limit(120s)
+  scene = scenes[each(0..scenes.size)]
+
+  // The first is what the narrowest window has left beside a scroll bar.
+  (width, height, has_touch) = each((305, 568, false), (390, 844, true))
+  tab = open_sized(
+    "/?crossing={scene.crossing}&plan={scene.plan}",
+    width,
+    height,
+    has_touch: has_touch,
+  )
+  tab.click("Dismiss")
+  for button in scene.first { tab.click(button) }
+  expect_nothing_moves(tab, scene.shown, scene.presses)
+}
+
+test "nor do they when a group's hint goes after a replay, and after the phone has been turned" {
+  set_time_limit(120s)
+  tab = open_crossing_7("291.hurry-12.walk-323.walk", true)
+  ask_hint(tab, "Bo")
+  for button in ["Lock Ada", "Lock Bo", "Release", "Adjust the plan"] { tab.click(button) }
+  tab.resize(667, 375)
+  expect_nothing_moves(tab, "Ada and Bo must change together.", ["Amble, Cy", "Undo"])
 }
