@@ -32,6 +32,9 @@ from 560 px wide, the street is beside the cards, and stays in view while they s
 375 up, a crossing opens there with Release in view too. A drag on the street aims, and a swipe on
 the cards scrolls.
 
+Pressing a turn button, a pace button, Undo or Redo never moves it from under the pointer. So a card
+keeps the room that a hint took, until you release or open a crossing.
+
 ## Locks
 
 On a crossing with two or more walkers, each walker's card has a **Lock** button that toggles, and

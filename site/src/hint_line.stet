@@ -1,4 +1,5 @@
 // A walker's Hint button, and the answer to it.
+import page
 import ./game
 import ./hint { Hint }
 import ./hints
@@ -7,23 +8,26 @@ import ./walker { Aim }
 import ./wording
 
 pub view HintLine(who: Size, name: Str) {
-  // Room for one walker's hint is kept after it has gone, so that the controls below don't jump
-  // from under the pointer that's using them.
-  var has_room = hints.asker == some(who)
+  // The most room that a hint has taken is kept after it has gone or shrunk, so that the controls
+  // below don't jump from under the pointer that's using them.
+  var room = 0.0
+
+  task keep_room {
+    run while hints.asker == some(who)
+
+    await page.watch_rect("#answer-{who}", box => @room = max(@room, box?.height else 0.0))
+  }
 
   // The press is kept from the walker's card, where it would end another pointer's drag.
   <button
     class="link ask"
     aria-label="Hint for {name}"
     on.pointerdown={event.stop_propagation()}
-    on.click={
-      @has_room = true
-      game.ask(who)
-    }
+    on.click={game.ask(who)}
   >
     "Hint"
   </button>
-  <div class="answer" class.roomy={@has_room} role="status">
+  <div id="answer-{who}" class="answer" style.min-height="{@room}px" role="status">
     if hints.asker == some(who) {
       <div class="hint">
         if hints.shown is some(shown) { <Answer hint={shown}/> } else { <p>"Looking…"</p> }

@@ -1,4 +1,4 @@
-.party { display: grid; gap: 0.5rem; margin: 0; padding: 0; list-style: none }
+.party { container-type: inline-size; display: grid; grid-template-columns: minmax(0, 1fr); gap: 0.5rem; margin: 0; padding: 0; list-style: none }
 
 .party li {
   display: grid;
@@ -25,7 +25,12 @@
 .lock[aria-pressed="true"] { background: var(--foreground); color: var(--paper) }
 
 .outlook, .history, .best { margin: 0; font-size: 0.8125rem }
-.outlook { grid-column: 1 / 3; color: var(--muted-foreground) }
+
+/* A forecast's height doesn't depend on its words, or a turn could move the buttons below it. */
+.outlook { grid-column: 1 / 3; overflow: hidden; color: var(--muted-foreground); text-overflow: ellipsis; white-space: nowrap }
+@container (width < 21rem) {
+  .outlook { align-content: center; height: 2lh; white-space: normal }
+}
 
 .history, .best { display: flex; align-items: center }
 .history span { margin-left: auto; color: var(--muted-foreground) }

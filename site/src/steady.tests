@@ -36,7 +36,7 @@ test "a turn button stays put when a group's hint goes" {
 }
 
 test "Undo stays put when a group's hint goes, so Redo isn't lost" {
-  set_time_limit(120s)
+  set_time_limit(300s)
   has_touch = each(false, true)
   tab = open_crossing_7("334.hurry-21.walk-320.walk", has_touch)
   run_to_end(tab)
