@@ -26,3 +26,68 @@ test "a swipe that starts on a card picks nobody, and a tap there does" {
   tab.tap(sentence_of(0))
   expect picked(tab) == ["1 Ada"]
 }
+
+// One of each kind of thing that's on a card.
+const parts_of_card: List<Text> = [
+  ".name", ".heading button:first-child", "input", ".heading span", ".segmented button:last-child",
+  "p.outlook", ".ask", ".lock",
+]
+
+fn on_bos_card(part: Str) -> Text { css(".party .tint-1 {part}") }
+
+// Cy is picked, and there's a change to undo.
+fn open_with_cy_picked(is_bo_locked: Bool, has_touch: Bool = true) -> BrowserTab {
+  tab = open_sized("/?crossing=7", 390, 664, has_touch: has_touch)
+  if is_bo_locked { tab.click("Lock Bo") }
+  tab.click("Hurry, Cy")
+  tab
+}
+
+test "wherever a scroll starts beside the street, it changes neither who's picked nor the plan" {
+  set_time_limit(120s)
+  tab = open_with_cy_picked(each(false, true))
+  saved = tab.stored(:local, "progress")
+  others: List<Text> = ["Release", "Undo", css(".brief"), css(".history span")]
+  for target in parts_of_card.map(part => on_bos_card(part)) + others {
+    for is_by_finger in [true, false] {
+      tab.hover(target)
+      before = tab.bounding_box(css(street)).y
+      pixels = if before < -100.0 { 80.0 } else { -80.0 }
+      box = tab.bounding_box(target)
+      if is_by_finger {
+        swipe(tab, target, box.y + box.height / 2.0 + pixels)
+      } else {
+        tab.scroll_by(target, 0, -pixels)
+      }
+
+      expect tab.bounding_box(css(street)).y != before
+      expect picked(tab) == ["3 Cy"] and plan_of(tab) == "306.walk-43.walk-323.hurry"
+    }
+  }
+
+  expect tab.stored(:local, "progress") == saved
+}
+
+test "a tap or a click anywhere on a card picks its walker, even on a control that's disabled" {
+  set_time_limit(120s)
+  has_touch = each(true, false)
+  tab = open_with_cy_picked(each(false, true), has_touch: has_touch)
+  for target in parts_of_card.map(part => on_bos_card(part)) {
+    tab.click("Turn Cy left")
+    expect picked(tab) == ["3 Cy"]
+
+    // A disabled control isn't something that a test can aim at, so this aims at the card.
+    (card, box) = (tab.bounding_box(css(".party > .tint-1")), tab.bounding_box(target))
+    (x, y) = (box.x - card.x + box.width / 2.0, box.y - card.y + box.height / 2.0)
+    if has_touch {
+      tab.finger_down(css(".party > .tint-1"), x, y)
+      tab.finger_up()
+    } else {
+      tab.point_at(css(".party > .tint-1"), x, y)
+      tab.pointer_down()
+      tab.pointer_up()
+    }
+
+    expect picked(tab) == ["2 Bo"]
+  }
+}
