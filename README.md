@@ -29,8 +29,10 @@ It's written in Stet, whose pages are experimental. It has only been tried in Ch
 
 The whole street fits any window that's at least 320 px each way. In one that's wider than it's high,
 from 560 px wide, the street is beside the cards, and stays in view while they scroll. From 667 by
-375 up, a crossing opens there with Release in view too. A drag on the street aims, and a swipe on
-the cards scrolls.
+375 up, a crossing opens there with Release in view too.
+
+A drag on the street aims the walker whom you last picked. A tap or a click on a card picks its
+walker. A swipe on the cards scrolls, and scrolling never changes who's picked, or a plan.
 
 Pressing a turn button, a pace button, Undo or Redo never moves it from under the pointer. So a card
 keeps the room that a hint took, until you release or open a crossing.

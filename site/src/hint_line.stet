@@ -22,8 +22,10 @@ pub view HintLine(who: Size, name: Str) {
   <button
     class="link ask"
     aria-label="Hint for {name}"
-    on.pointerdown={event.stop_propagation()}
-    on.click={game.ask(who)}
+    on.click={
+      event.stop_propagation()
+      game.ask(who)
+    }
   >
     "Hint"
   </button>

@@ -19,9 +19,11 @@ pub fn open_sized(address: Str, width: Int, height: Int, has_touch: Bool = true)
 
 // Slides a finger from the middle of the target, until it's this far below the top of the window.
 pub fn swipe(tab: BrowserTab, target: Str, to_y: F64) {
-  box = tab.bounding_box(target)
-  tab.finger_down(target, box.width / 2.0, box.height / 2.0)
-  tab.finger_move(target, box.width / 2.0, to_y - box.y)
+  // A disabled control isn't something that a test can aim at, so this aims at the page.
+  (page, box) = (tab.bounding_box(css(".page")), tab.bounding_box(target))
+  x = box.x + box.width / 2.0 - page.x
+  tab.finger_down(css(".page"), x, box.y + box.height / 2.0 - page.y)
+  tab.finger_move(css(".page"), x, to_y - page.y)
   tab.finger_up()
 }
 

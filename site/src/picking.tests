@@ -33,7 +33,9 @@ const parts_of_card: List<Text> = [
   "p.outlook", ".ask", ".lock",
 ]
 
-fn on_bos_card(part: Str) -> Text { css(".party .tint-1 {part}") }
+const bos_card = ".party > .tint-1"
+
+fn on_bos_card(part: Str) -> Text { css("{bos_card} {part}") }
 
 // Cy is picked, and there's a change to undo.
 fn open_with_cy_picked(is_bo_locked: Bool, has_touch: Bool = true) -> BrowserTab {
@@ -43,27 +45,35 @@ fn open_with_cy_picked(is_bo_locked: Bool, has_touch: Bool = true) -> BrowserTab
   tab
 }
 
+// Scrolls `around` into view, and then scrolls some more from `target`, which is in it.
+fn expect_scrolls_change_nothing(tab: BrowserTab, around: Str, target: Str) {
+  for is_by_finger in [true, false] {
+    tab.hover(around)
+    (before, box) = (tab.bounding_box(css(".page")).y, tab.bounding_box(target))
+
+    // It goes whichever way both the page and the finger have room to.
+    pixels = if before < 0.0 and box.y < 540.0 { 80.0 } else { -80.0 }
+    if is_by_finger {
+      swipe(tab, target, box.y + box.height / 2.0 + pixels)
+    } else {
+      tab.scroll_by(around, 0, -pixels)
+    }
+
+    expect tab.bounding_box(css(".page")).y != before
+    expect picked(tab) == ["3 Cy"] and plan_of(tab) == "306.walk-43.walk-323.hurry"
+  }
+}
+
 test "wherever a scroll starts beside the street, it changes neither who's picked nor the plan" {
   set_time_limit(120s)
   tab = open_with_cy_picked(each(false, true))
   saved = tab.stored(:local, "progress")
-  others: List<Text> = ["Release", "Undo", css(".brief"), css(".history span")]
-  for target in parts_of_card.map(part => on_bos_card(part)) + others {
-    for is_by_finger in [true, false] {
-      tab.hover(target)
-      before = tab.bounding_box(css(street)).y
-      pixels = if before < -100.0 { 80.0 } else { -80.0 }
-      box = tab.bounding_box(target)
-      if is_by_finger {
-        swipe(tab, target, box.y + box.height / 2.0 + pixels)
-      } else {
-        tab.scroll_by(target, 0, -pixels)
-      }
-
-      expect tab.bounding_box(css(street)).y != before
-      expect picked(tab) == ["3 Cy"] and plan_of(tab) == "306.walk-43.walk-323.hurry"
-    }
+  for part in parts_of_card {
+    expect_scrolls_change_nothing(tab, css(bos_card), on_bos_card(part))
   }
+
+  others: List<Text> = ["Release", "Undo", css(".brief"), css(".history span")]
+  for other in others { expect_scrolls_change_nothing(tab, other, other) }
 
   expect tab.stored(:local, "progress") == saved
 }
@@ -77,13 +87,13 @@ test "a tap or a click anywhere on a card picks its walker, even on a control th
     expect picked(tab) == ["3 Cy"]
 
     // A disabled control isn't something that a test can aim at, so this aims at the card.
-    (card, box) = (tab.bounding_box(css(".party > .tint-1")), tab.bounding_box(target))
+    (card, box) = (tab.bounding_box(css(bos_card)), tab.bounding_box(target))
     (x, y) = (box.x - card.x + box.width / 2.0, box.y - card.y + box.height / 2.0)
     if has_touch {
-      tab.finger_down(css(".party > .tint-1"), x, y)
+      tab.finger_down(css(bos_card), x, y)
       tab.finger_up()
     } else {
-      tab.point_at(css(".party > .tint-1"), x, y)
+      tab.point_at(css(bos_card), x, y)
       tab.pointer_down()
       tab.pointer_up()
     }

@@ -12,6 +12,8 @@
   background: var(--card);
 }
 .party .selected { border-color: var(--tint); box-shadow: 0 0 0 1.5px var(--tint) }
+/* A disabled control would swallow the click that picks its walker. */
+.party :disabled { pointer-events: none }
 .name { display: flex; align-items: center; justify-content: start; gap: 0.4rem; font-size: 1.1rem }
 .name :global(.padlock) { width: 1.1rem; height: 1.1rem }
 

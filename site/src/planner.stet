@@ -36,7 +36,8 @@ view Controls(who: Size, aim: Aim) {
   person = game.person(who)
   is_locked = game.is_locked(who)
 
-  <li class={person.tint()} class.selected={who == game.selected} on.pointerdown={game.select(who)}>
+  // A finger that comes down here may be about to scroll, so only a whole click picks the walker.
+  <li class={person.tint()} class.selected={who == game.selected} on.click={game.select(who)}>
     <button class="plain name" aria-pressed={who == game.selected} on.click={game.select(who)}>
       <Badge person={person}/>
       if is_locked { <Icon name={icons.lock} class="padlock"/> }
