@@ -1,6 +1,6 @@
 // Who's picked, and so whom the next drag aims, under a finger as with a mouse.
 import test_tabs { BrowserTab, css }
-import ./page_helpers { open_sized, picked, plan_of, swipe }
+import ./page_helpers { heading_field, open_sized, picked, plan_of, swipe }
 
 with test_tabs
 
@@ -100,4 +100,32 @@ test "a tap or a click anywhere on a card picks its walker, even on a control th
 
     expect picked(tab) == ["2 Bo"]
   }
+}
+
+// On crossing 4.
+const bo = (-6500.0, 6000.0)
+
+fn saved_plan_is(tab: BrowserTab, plan: Str) -> Bool {
+  (tab.stored(:local, "progress") else "").contains("\"plan\":\"{plan}\"")
+}
+
+test "a heading that's being typed is kept, and a tap on another walker picks them" {
+  tab = open_sized("/?crossing=4", 390, 844)
+  tab.type(heading_field("Ada"), "119")
+  match each("street", "field", "card") {
+    "street" => {
+      tab.finger_down(css(street), bo.0, bo.1)
+      tab.finger_up()
+    }
+    "field" => tab.tap(heading_field("Bo"))
+    else => tab.tap(sentence_of(1))
+  }
+
+  expect picked(tab) == ["2 Bo"] and saved_plan_is(tab, "119.walk-47.walk")
+  drag_finger(tab, (0.0, bo.1), (4000.0, bo.1))
+  expect plan_of(tab) == "119.walk-90.walk"
+  tab.tap("Undo")
+  expect plan_of(tab) == "119.walk-47.walk"
+  tab.tap("Undo")
+  expect plan_of(tab) == "133.walk-47.walk"
 }
