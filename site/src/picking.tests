@@ -1,5 +1,5 @@
 // Who's picked, and so whom the next drag aims, under a finger as with a mouse.
-import test_tabs { BrowserTab, css }
+import test_tabs { BrowserTab, css, open_tab }
 import ./page_helpers { heading_field, open_sized, picked, plan_of, swipe }
 
 with test_tabs
@@ -128,4 +128,41 @@ test "a heading that's being typed is kept, and a tap on another walker picks th
   expect plan_of(tab) == "119.walk-47.walk"
   tab.tap("Undo")
   expect plan_of(tab) == "133.walk-47.walk"
+}
+
+// Each is a press on the street, and the place where it's let go.
+table Stroke      | from: (F64, F64)   | to: (F64, F64) {
+  tap_ada         | (-6500.0, -6000.0) | (-6500.0, -6000.0)
+  tap_bo          | (-6500.0, 6000.0)  | (-6500.0, 6000.0)
+  tap_road        | (0.0, 0.0)         | (0.0, 0.0)
+  drag_from_ada   | (-6500.0, -6000.0) | (0.0, -6000.0)
+  drag_from_bo    | (-6500.0, 6000.0)  | (0.0, 6000.0)
+  drag_along_road | (0.0, 0.0)         | (4000.0, 0.0)
+}
+
+// Who's picked and what's saved once the focus has left, and then each plan that Undo goes back to.
+fn outcome_of(tab: BrowserTab) -> List<Text> {
+  tab.focus("Release")
+  var seen = picked(tab) + [tab.stored(:local, "progress") else "", plan_of(tab)]
+  while tab.is_enabled("Undo") {
+    tab.click("Undo")
+    seen.push(plan_of(tab))
+  }
+
+  seen
+}
+
+test "whatever a finger does on the street, a typed heading counts as if it had been entered first" {
+  set_time_limit(120s)
+  (name, stroke) = (each("Ada", "Bo"), Stroke.all[each(0..Stroke.all.size)])
+  var outcomes = List<List<Text>>()
+  for is_entered in [true, false] {
+    tab = open_tab("/?crossing=4", browser: "phone {is_entered}")
+    tab.type(heading_field(name), "119")
+    if is_entered { tab.press("enter") }
+    drag_finger(tab, stroke.from, stroke.to)
+    outcomes.push(outcome_of(tab))
+  }
+
+  expect outcomes[1] == outcomes[0]
 }
