@@ -32,7 +32,8 @@ from 560 px wide, the street is beside the cards, and stays in view while they s
 375 up, a crossing opens there with Release in view too.
 
 A drag on the street aims the walker whom you last picked. A tap or a click on a card picks its
-walker. A swipe on the cards scrolls, and scrolling never changes who's picked, or a plan.
+walker. A swipe on the cards scrolls, and scrolling never changes who's picked, or a plan. A
+heading that you've typed is entered before your next press on the street or a card counts.
 
 Pressing a turn button, a pace button, Undo or Redo never moves it from under the pointer. So a card
 keeps the room that a hint took, until you release or open a crossing.

@@ -1,4 +1,5 @@
 // The picture of the crossing.
+import browser
 import ./aiming
 import ./game
 import ./geometry { Point }
@@ -17,6 +18,19 @@ fn place_of(event: PointerEvent) -> Point {
   }
 }
 
+// A finger takes the focus from a field only after a tap, and not at all in a drag. A heading
+// that's being typed has to be entered before the press, since entering it picks its walker.
+action press(pointer: Int, place: Point) {
+  overlap if running
+
+  if document.query_selector(".heading :focus") is some(field) {
+    field.blur()
+    await next_draw()
+  }
+
+  game.start_drag(pointer, place)
+}
+
 fn is_taken(shop: Shop) -> Bool {
   game.is_released and game.run.scenes[replay.tick].occupant(shop) is not none
 }
@@ -28,7 +42,7 @@ pub view Board() {
     viewBox="{-half_view} {-half_view} {2 * half_view} {2 * half_view}"
     role="img"
     aria-label="The crossing, seen from above"
-    on.pointerdown={if event.button == 0 { game.start_drag(event.id, place_of(event)) }}
+    on.pointerdown={if event.button == 0 { press(event.id, place_of(event)) }}
     on.pointermove={if game.is_dragging(event.id) { game.move_drag(place_of(event)) }}
     on.pointerup={if game.is_dragging(event.id) { game.end_drag() }}
     on.pointercancel={if game.is_dragging(event.id) { game.cancel_drag() }}
