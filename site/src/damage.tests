@@ -176,3 +176,26 @@ test "damaged text isn't overwritten until there's room to set it aside" {
   expect heading_of(tab, "Ada") == "11" and stars_of(tab, 1) == 3
   expect tab.stored(:local, "progress.unread") == second_is_damaged
 }
+
+test "a field whose name is garbled is reported and set aside, and the entry's others are kept" {
+  (name, garbled) = each(("stars", "stxrs"), ("best", "bxst"), ("plan", "pxan"))
+  sound = `{"attempts":{"After You":{"plan":"10.walk","stars":3,"best":"70.walk"}}}`
+  saved = sound.replace(name, garbled)
+  tab = open_on(saved)
+  expect notices(tab) == [notice_for("After You")]
+  expect tab.is_visible("My best plan") == (name != "best")
+  expect heading_of(tab, "Ada") == if name == "plan" { "45" } else { "10" }
+  tab.click("Turn Ada right")
+  expect tab.stored(:local, "progress.unread") == saved
+
+  tab.reload()
+  expect notices(tab).is_empty() and stars_of(tab, 1) == if name == "stars" { 0 } else { 3 }
+  expect tab.is_visible("My best plan") == (name != "best")
+}
+
+test "a field that's absent, as in an old save, is no damage" {
+  tab = open_on(`{"attempts":{"After You":{"plan":"10.walk","stars":3}}}`)
+  expect notices(tab).is_empty() and heading_of(tab, "Ada") == "10" and stars_of(tab, 1) == 3
+  tab.click("Turn Ada right")
+  expect tab.stored(:local, "progress.unread") is none
+}
