@@ -41,3 +41,51 @@ test "damage outside the entries costs none of them, and the notice names no cro
   expect of(text).notice()
     == "Some of your saved progress couldn't be read. The rest has been kept."
 }
+
+// Unless the player is told, saving what was read gives back all that was there.
+fn is_reported_or_all_read(text: Str) -> Bool {
+  match read_whole(text) {
+    some(read) => of(text).notice() is none and json.equals(json.encode(read), text)
+    none => of(text).notice() is not none
+  }
+}
+
+test "no character that's lost, changed or added anywhere costs anything unannounced" {
+  whole = saved_with(entries)
+  for place in 0..whole.size {
+    for put in ["", "\"", "\{", "\}", "[", ",", ":", "\\", " ", "9", "x"] {
+      for lost in 0..=1 {
+        expect is_reported_or_all_read("{whole[..place]}{put}{whole[place + lost..]}")
+      }
+    }
+  }
+}
+
+test "nor does a plan that has become null, or an entry that has strayed from the others" {
+  expect is_reported_or_all_read(
+    each(
+      saved_with(entries).replace(`"10.walk"`, "null"),
+      `{"attempts":{` + entries[0] + "\}," + entries[1] + "\}",
+    )
+  )
+}
+
+test "a field by any other name is damage to its own crossing, which loses nothing else" (
+  name: Text,
+  value: json.Sample,
+  is_first: Bool,
+) {
+  if name is "plan" | "stars" | "best" { return }
+
+  field = "{json.quote(name)}:{value.tree().json()}"
+  var harmed = copy entries
+  harmed[1] = if is_first {
+    entries[1].replace("\{", "\{{field},")
+  } else {
+    entries[1].replace("\}", ",{field}\}")
+  }
+
+  text = saved_with(harmed)
+  expect of(text).damaged == ["Mind Your Pace"] and read_whole(text) is none
+  expect entries.all(entry => is_kept(text, entry))
+}
