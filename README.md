@@ -94,10 +94,12 @@ place of the speech bubbles, until the replay moves again.
 ## If a save is damaged
 
 An entry that can't be read costs only its own crossing, which starts afresh. If just the text of a
-plan is garbled, only that plan is lost, and the crossing keeps its stars. As the page opens, a
-notice names each such crossing, or says that the whole game starts afresh, and stays until it's
-dismissed. The next save first sets the damaged text aside under `progress.unread`, and doesn't
-happen if there's no room for that.
+plan is garbled, or the name of a field, only that field is lost. Any field with an unknown name is
+damage, and one that's simply absent, as in an old save, is not. As the page opens, a notice names
+each such crossing, or says that the whole game starts afresh, and stays until it's dismissed. It
+may name none if the damage is outside the entries, or ends one early with a stray brace. The next
+save first sets the damaged text aside under `progress.unread`, and doesn't happen if there's no
+room for that.
 
 Entries are found by their crossings' titles, even if the text is no longer JSON. A saved best plan
 that doesn't win isn't offered, and the next win replaces it.

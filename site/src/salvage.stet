@@ -14,7 +14,8 @@ pub fn of(text: Str) -> Salvage {
     var texts = Map<Text, Text>()
     for title, entry in entries.attempts { texts[title] = entry.text() }
 
-    return of_entries(texts)
+    found = of_entries(texts)
+    return Salvage { ..found, is_whole: found.is_whole and read_exactly<Entries>(text) is not none }
   }
 
   Salvage { ..of_entries(find_entries(text)), is_whole: false }
@@ -23,6 +24,11 @@ pub fn of(text: Str) -> Salvage {
 // This is none if anything at all is damaged.
 pub fn read_whole(text: Str) -> Progress? {
   if of(text).is_whole { json.try_decode<Progress>(text) } else { none }
+}
+
+// Ordinary decoding skips a field whose name it doesn't know, which may be a garbled one.
+fn read_exactly<T: Json + Owned>(text: Str) -> T? {
+  some(json.decode_strict<T>(text)) catch _ { none }
 }
 
 // Where the JSON itself is broken, an entry runs from its crossing's title to the next closing
@@ -57,13 +63,13 @@ fn of_entries(entries: Map<Text, Text>) -> Salvage {
 
     kept = read_entry(title, entry)
     if kept is some(attempt) { attempts[title] = attempt }
-    if kept is none or kept != json.try_decode<Attempt>(entry) { damaged.push(title) }
+    if kept is none or kept != read_exactly<Attempt>(entry) { damaged.push(title) }
   }
 
   Salvage { progress: Progress(attempts), damaged, is_whole: damaged.is_empty() }
 }
 
-// A plan that can't be read doesn't cost its crossing's stars, or its other plan.
+// A plan that can't be read, or a field with an unknown name, doesn't cost the other fields.
 fn read_entry(title: Str, entry: Str) -> Attempt? {
   var attempt = try json.try_decode<Attempt>(entry)
   puzzle = puzzles.all.first_where(puzzle => puzzle.title == title) else return attempt
