@@ -106,8 +106,8 @@ that doesn't win isn't offered, and the next win replaces it.
 
 ## Limits
 
-- **People who are hemmed in may circle or overlap.** Someone among people who have stopped can go
-  round and round (`?crossing=3&plan=303.amble`, from 13 s), or walk into one of them
+- **People who are hemmed in may zigzag or overlap.** Someone among people who have stopped can
+  zigzag from side to side (`?crossing=3&plan=303.amble`, from 13 s), or walk into one of them
   (`?crossing=9&plan=180.amble-256.hurry-77.walk`, at 15.8 s). Both follow from the sidestep rule.
 - **A hint can take seconds.** On crossing 9, ours took 1.4 s for one walker and 4 s for a group.
   The search runs in a worker. If the worker's script can't be fetched, as when you've gone offline,
@@ -116,6 +116,9 @@ that doesn't win isn't offered, and the next win replaces it.
 - **A page from before best plans drops them when it saves,** so reload any tab that's that old.
 - **A crossing whose saved title is itself changed or cut off starts afresh without being named.**
 - **Damage that arrives while the page is open gets no notice.** It's still contained and set aside.
+- **A press on a walker can pick another whose arrow's tip lies under them.**
+- **In a heading field, Ctrl+Z is the browser's,** and changes only text until that's entered.
+- **On a phone, a notice can cover a button until it goes or is dismissed.**
 
 ## Where the brief was silent
 
@@ -238,8 +241,8 @@ In what's kept:
 - **At the end of the hints.** Following a fresh hint is proved to improve the result, so they can't
   go on for ever. That there's always a next one until three stars is only tested. It relies on each
   known solution earning three.
-- **At damaged text.** Splitting it into entries, reading each one, the notice and setting the text
-  aside are only tested, in `salvage.tests` and `damage.tests`.
+- **At damaged text.** Splitting it into entries, reading each one, telling that it's damaged, the
+  notice and setting the text aside are only tested, in `salvage.tests` and `damage.tests`.
 - **At the measurements.** The claims take their sizes from the code, such as the 1.3 m, the second
   of foresight and the width of a road or a mat. Only tests would notice if one changed.
 - **At a panic.** That a plan has an aim for each walker is checked at run time, as are the indexes
@@ -260,6 +263,9 @@ In what's kept:
   controls, padlocks and notice, undo and links. `playback.tests` reads back a busy crossing, and
   `game.tests` plays the page beside a plain model of plans, undo, stars and best plans. A hint with
   no worker was only tried by hand.
+- All of "Windows and fingers", in Chromium with an emulated touch screen, and on no real phone.
+  `layout.tests` tries 77 sizes of window, `picking.tests` taps and swipes each part of a card, and
+  `steady.tests` looks for a button that moves.
 
 ## The code
 
