@@ -36,7 +36,7 @@ walker. A swipe on the cards scrolls, and scrolling never changes who's picked, 
 heading that you've typed is entered before your next press on the street or a card counts.
 
 Pressing a turn button, a pace button, Undo or Redo never moves it from under the pointer. So a card
-keeps the room that a hint took, until you release or open a crossing.
+keeps the room that a hint took, until you release or open another crossing.
 
 ## Locks
 
