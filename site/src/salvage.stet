@@ -15,7 +15,7 @@ pub fn of(text: Str) -> Salvage {
     for title, entry in entries.attempts { texts[title] = entry.text() }
 
     found = of_entries(texts)
-    return Salvage { ..found, is_whole: found.is_whole and read_exactly<Entries>(text) is not none }
+    return Salvage { ..found, is_whole: found.is_whole and is_all_read(text, ["attempts"]) }
   }
 
   Salvage { ..of_entries(find_entries(text)), is_whole: false }
@@ -26,9 +26,11 @@ pub fn read_whole(text: Str) -> Progress? {
   if of(text).is_whole { json.try_decode<Progress>(text) } else { none }
 }
 
-// Ordinary decoding skips a field whose name it doesn't know, which may be a garbled one.
-fn read_exactly<T: Json + Owned>(text: Str) -> T? {
-  some(json.decode_strict<T>(text)) catch _ { none }
+// Decoding skips a field whose name it doesn't know, and takes a null plan for an empty one.
+// json.decode_strict would refuse both, but it makes the page a tenth larger.
+fn is_all_read(object: Str, names: [Text]) -> Bool {
+  fields = json.try_decode<Map<Text, RawJson>>(object) else return false
+  fields.all((name, value) => names.has(name) and not (name == "plan" and value.text() == "null"))
 }
 
 // Where the JSON itself is broken, an entry runs from its crossing's title to the next closing
@@ -63,7 +65,8 @@ fn of_entries(entries: Map<Text, Text>) -> Salvage {
 
     kept = read_entry(title, entry)
     if kept is some(attempt) { attempts[title] = attempt }
-    if kept is none or kept != read_exactly<Attempt>(entry) { damaged.push(title) }
+    is_changed = kept is none or kept != json.try_decode<Attempt>(entry)
+    if is_changed or not is_all_read(entry, ["plan", "stars", "best"]) { damaged.push(title) }
   }
 
   Salvage { progress: Progress(attempts), damaged, is_whole: damaged.is_empty() }
