@@ -10,7 +10,6 @@ import ./saves
 pub fn open(index: Size) {
   game.open(index)
   router.replace("?crossing={index + 1}")
-
   scroll_to_start()
 }
 

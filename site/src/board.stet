@@ -23,7 +23,7 @@ fn place_of(event: PointerEvent) -> Point {
 action press(pointer: Int, place: Point) {
   overlap if running
 
-  if document.query_selector(".heading :focus") is some(field) {
+  if document.query_selector(".heading input:focus") is some(field) {
     field.blur()
     await next_draw()
   }

@@ -112,10 +112,15 @@ fn saved_plan_is(tab: BrowserTab, plan: Str) -> Bool {
 test "a heading that's being typed is kept, and a tap on another walker picks them" {
   tab = open_sized("/?crossing=4", 390, 844)
   tab.type(heading_field("Ada"), "119")
-  match each("street", "field", "card") {
+  match each("street", "mouse", "field", "card") {
     "street" => {
       tab.finger_down(css(street), bo.0, bo.1)
       tab.finger_up()
+    }
+    "mouse" => {
+      tab.point_at(css(street), bo.0, bo.1)
+      tab.pointer_down()
+      tab.pointer_up()
     }
     "field" => tab.tap(heading_field("Bo"))
     else => tab.tap(sentence_of(1))
