@@ -1,5 +1,6 @@
 import test_tabs { css, open_tab }
-import ./page_helpers { aim, heading_of, open_crossing }
+import ./page_helpers { aim, heading_of, open_crossing, open_on, plan_of }
+import ./puzzles
 
 with test_tabs
 
@@ -46,6 +47,31 @@ test "undoing a change to a friend's plan makes your own the saved one again" {
   expect heading_of(tab, "Ada") == "200"
   tab.reload()
   expect heading_of(tab, "Ada") == "70"
+}
+
+test "a link is a step only if it isn't your own plan, and a press that changes nothing isn't one" {
+  tab = open_crossing(1)
+  aim(tab, "Ada", "10")
+  saved = tab.stored(:local, "progress")
+  tab.visit("/?crossing=1&plan=10.walk")
+  expect tab.is_disabled("Undo")
+
+  tab.visit("/?crossing=1&plan=11.walk")
+  tab.click("Walk, Ada")
+  expect plan_of(tab) == "11.walk" and tab.stored(:local, "progress") == saved
+  tab.click("Undo")
+  expect plan_of(tab) == "10.walk" and tab.is_disabled("Undo")
+}
+
+test "with no query, the first crossing that has no star opens, or else the very first" {
+  (won, number, heading): (List<Int>, Int, Text) = each(
+    ([1, 2, 4], 3, "Crossing 3 Double Take"),
+    ([1, 2, 3, 4, 5, 6, 7, 8, 9], 1, "Crossing 1 After You"),
+  )
+  entries = won.map(crossing => `"` + puzzles.all[crossing - 1].title + `":{"stars":1}`)
+  tab = open_on(`{"attempts":{` + entries.join(",") + "}}", address: "/")
+  expect tab.texts(css("h2")) == [heading] and tab.address() == "/?crossing={number}"
+  expect tab.count(css("[data-kind]")) == 0
 }
 
 test "a broken link opens the first crossing, and says that its plan couldn't be read" {

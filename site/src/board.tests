@@ -1,5 +1,5 @@
 import test_tabs { css, open_tab }
-import ./page_helpers { aim, heading_of, open_crossing, point_to }
+import ./page_helpers { aim, heading_of, open_crossing, picked, plan_of, point_to }
 import ./puzzles
 
 with test_tabs
@@ -29,6 +29,47 @@ test "a press on a walker picks them without turning anyone" {
   point_to(tab, 8000, 6000)
   tab.pointer_up()
   expect heading_of(tab, "Ada") == "133" and heading_of(tab, "Bo") == "90"
+}
+
+test "the tip of a walker's arrow picks them too, and a drag from there aims them" {
+  tab = open_crossing(4)
+  point_to(tab, -4306, 3954)
+  tab.pointer_down()
+  tab.pointer_up()
+  expect picked(tab) == ["2 Bo"] and plan_of(tab) == "133.walk-47.walk"
+  expect tab.stored(:local, "progress") is none and tab.is_disabled("Undo")
+
+  tab.click("1 Ada")
+  point_to(tab, -4306, 3954)
+  tab.pointer_down()
+  point_to(tab, 0, 6000)
+  tab.pointer_up()
+  expect picked(tab) == ["2 Bo"] and plan_of(tab) == "133.walk-90.walk"
+}
+
+test "Undo in the middle of a drag ends it and takes it back, and Redo saves it again" {
+  tab = open_crossing(1)
+  point_to(tab, 8000, 6500)
+  tab.pointer_down()
+  expect plan_of(tab) == "90.walk"
+  tab.press("ctrl+z")
+  point_to(tab, -6500, -8000)
+  tab.pointer_up()
+  expect plan_of(tab) == "45.walk" and tab.is_disabled("Undo")
+  tab.click("Redo")
+  tab.reload()
+  expect plan_of(tab) == "90.walk"
+}
+
+test "a key that changes the pace ends a drag, but not if there's no pace to change to" {
+  (pace, after) = each(("walk", "90.hurry"), ("hurry", "0.hurry"))
+  tab = open_tab("/?crossing=1&plan=45.{pace}")
+  point_to(tab, 8000, 6500)
+  tab.pointer_down()
+  tab.press("up")
+  point_to(tab, -6500, -8000)
+  tab.pointer_up()
+  expect plan_of(tab) == after
 }
 
 test "a second finger is ignored, and an interrupted touch puts the aim back" {

@@ -1,18 +1,11 @@
 // What the page does with saved text that has been damaged.
-import test_tabs { BrowserTab, css, open_blank_tab, open_tab }
-import ./page_helpers { aim, heading_of, run_to_end }
+import test_tabs { BrowserTab, css, open_tab }
+import ./page_helpers { aim, heading_of, open_on, run_to_end }
 import ./plan_text
 import ./puzzle { Puzzle }
 import ./puzzles
 
 with test_tabs
-
-fn open_on(saved: Str) -> BrowserTab {
-  tab = open_blank_tab()
-  tab.store(:local, "progress", saved)
-  tab.visit("/?crossing=1")
-  tab
-}
 
 fn stars_of(tab: BrowserTab, number: Int) -> Int {
   tab.count(css("nav button:nth-child({number}) .won"))
@@ -198,4 +191,28 @@ test "a field that's absent, as in an old save, is no damage" {
   expect notices(tab).is_empty() and heading_of(tab, "Ada") == "10" and stars_of(tab, 1) == 3
   tab.click("Turn Ada right")
   expect tab.stored(:local, "progress.unread") is none
+}
+
+test "a null best plan is no damage" {
+  tab = open_on(`{"attempts":{"After You":{"plan":"10.walk","stars":3,"best":null}}}`)
+  expect notices(tab).is_empty() and heading_of(tab, "Ada") == "10" and stars_of(tab, 1) == 3
+  expect not tab.is_visible("My best plan")
+  tab.click("Turn Ada right")
+  expect tab.stored(:local, "progress.unread") is none
+}
+
+test "a null plan is reported and set aside, and its crossing keeps its stars and its best plan" {
+  saved = `{"attempts":{"After You":{"plan":null,"stars":3,"best":"70.walk"}}}`
+  tab = open_on(saved)
+  expect notices(tab) == [notice_for("After You")]
+  expect stars_of(tab, 1) == 3 and heading_of(tab, "Ada") == "45" and tab.is_visible("My best plan")
+  tab.click("Turn Ada right")
+  expect tab.stored(:local, "progress.unread") == saved
+}
+
+test "if the only entry is lost, the notice names its crossing and says that the game starts afresh" {
+  tab = open_on(`{"attempts":{"After You":{"plan":"10.walk","stars":4}}}`)
+  expect notices(tab)
+    == ["Your saved progress for After You couldn't be read, so the game starts afresh."]
+  expect stars_of(tab, 1) == 0 and heading_of(tab, "Ada") == "45"
 }

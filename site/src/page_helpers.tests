@@ -9,6 +9,14 @@ pub fn open_crossing(number: Int) -> BrowserTab {
   tab
 }
 
+// Opens the page in a browser that already has this text saved.
+pub fn open_on(saved: Str, address: Str = "/?crossing=1") -> BrowserTab {
+  tab = open_blank_tab()
+  tab.store(:local, "progress", saved)
+  tab.visit(address)
+  tab
+}
+
 pub fn open_sized(address: Str, width: Int, height: Int, has_touch: Bool = true) -> BrowserTab {
   tab = open_blank_tab()
   if has_touch { tab.add_touch_screen() }

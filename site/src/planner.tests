@@ -1,4 +1,4 @@
-import test_tabs { css }
+import test_tabs { css, open_tab }
 import ./page_helpers { aim, heading_of, open_crossing }
 
 with test_tabs
@@ -58,6 +58,12 @@ test "the forecast shows a dead end, or whom the walker will meet and where" {
   expect tab.texts(css("p.outlook")) == ["Will step left for Dr. Sato (4) at 4.7 s."]
   expect tab.attribute(css(".forecast"), "points") == "-6500,6500 -1518,1518 -1518,-1482"
   expect tab.count(css(".dead-end")) == 0 and tab.texts(css(".meeting")) == ["4"]
+}
+
+test "a forecast with no meeting tells a planter from a light that changes first" {
+  tab = open_tab("/?crossing=6&plan=321.amble-47.walk")
+  expect tab.texts(css("p.outlook"))
+    == ["Will meet nobody before the light changes.", "Will meet nobody, and stop at a planter."]
 }
 
 test "undo and redo go through the changes that were made to this crossing" {

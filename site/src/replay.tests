@@ -1,4 +1,4 @@
-import test_tabs { BrowserTab, css, wait }
+import test_tabs { BrowserTab, css, open_tab, wait }
 import ./page_helpers { heading_field, heading_of, open_crossing, point_to }
 
 with test_tabs
@@ -77,6 +77,20 @@ test "a door is taken at the moment that its walker reaches the mat, where their
   expect tab.texts(css(".shop.taken")) == ["Bookshop"] and tab.texts(css(".bubble")) == ["Made it!"]
   tab.click("Skip to the end")
   expect tab.attribute(css(".trail"), "points") == "-6500,6500 1200,3695 6996,-8725"
+}
+
+test "a walker who's stopped says what's in the way, from that very tick" {
+  (link, halt, words) = each(
+    ("crossing=6&plan=321.amble-47.walk", 101, "Oh. A planter."),
+    ("crossing=4&plan=119.hurry-14.hurry", 108, "Oh. It's full."),
+    ("crossing=1&plan=270.walk", 21, "Now what?"),
+  )
+  tab = open_tab("/?{link}")
+  tab.click("Release")
+  tab.type("Moment of the replay", "{halt - 1}")
+  expect tab.count(css(".bubble")) == 0
+  tab.type("Moment of the replay", "{halt}")
+  expect tab.texts(css(".bubble")) == [words]
 }
 
 test "a release in the middle of a drag fixes the plan, whatever the pointer does next" {
