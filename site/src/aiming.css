@@ -1,7 +1,7 @@
 path, polyline { fill: none; stroke-linecap: round; stroke-linejoin: round }
 
 .halo { fill: none }
-.selected .halo { fill: var(--tint); fill-opacity: 0.28; stroke: var(--tint); stroke-width: 70 }
+.picked .halo { fill: var(--tint); fill-opacity: 0.28; stroke: var(--tint); stroke-width: 70 }
 .casing { stroke: var(--ink); stroke-width: 250 }
 .shaft { stroke: var(--tint); stroke-width: 150 }
 .grip { cursor: grab }
@@ -19,10 +19,10 @@ path, polyline { fill: none; stroke-linecap: round; stroke-linejoin: round }
 .fan { fill: var(--tint); opacity: 0.3 }
 .last-trail { stroke: var(--tint); stroke-width: 260; opacity: 0.35 }
 
-.outlook:not(.selected) { opacity: 0.7 }
-.edging, .forecast { stroke-dasharray: 260 300 }
+.forecast:not(.picked) { opacity: 0.7 }
+.edging, .dashes { stroke-dasharray: 260 300 }
 .edging { stroke: var(--ink); stroke-width: 210 }
-.forecast { stroke: var(--tint); stroke-width: 140 }
+.dashes { stroke: var(--tint); stroke-width: 140 }
 .dead-end { stroke: var(--tint); stroke-width: 170 }
 .onward { fill: var(--tint); stroke: var(--ink); stroke-width: 50 }
 

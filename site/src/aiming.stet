@@ -3,7 +3,7 @@ import ./figure { Figure }
 import ./forecast { Forecast }
 import ./game
 import ./geometry { Heading }
-import ./hints
+import ./hint_state
 import ./route
 import ./run { Event }
 import ./walker { ticks_per_second }
@@ -13,7 +13,7 @@ const padlock_distance = 1000
 
 pub view Layer() {
   for who in 0..game.plan.size {
-    if hints.shown is some(hint) and hint.aims(who) {
+    if hint_state.shown is some(hint) and hint.aims(who) {
       <Fan who={who} heading={hint.goal[who].heading}/>
     }
   }
@@ -21,7 +21,7 @@ pub view Layer() {
   for who, trail in game.last_trails key who {
     <polyline class="last-trail {game.person(who).tint()}" points={route.polyline(trail)}/>
   }
-  for who, forecast in game.forecasts key who { <Outlook who={who} forecast={forecast}/> }
+  for who, forecast in game.forecasts key who { <ForecastRoute who={who} forecast={forecast}/> }
   for who, _ in game.plan key who { <Arrow who={who}/> }
   <g class="people">
     for who, walker in game.run.scenes[0].walkers key who {
@@ -47,7 +47,7 @@ view Padlock(who: Size) {
 }
 
 view Fan(who: Size, heading: Heading) {
-  fan = hints.fan_round(heading)
+  fan = hint_state.fan_round(heading)
   origin = game.puzzle.party[who].position
   from = origin.plus(geometry.along(fan.from, fan_radius))
   to = origin.plus(geometry.along(fan.to, fan_radius))
@@ -78,14 +78,14 @@ view CrowdRoute(who: Size) {
   </g>
 }
 
-view Outlook(who: Size, forecast: Forecast) {
+view ForecastRoute(who: Size, forecast: Forecast) {
   points = route.polyline(forecast.path)
   end = forecast.path[forecast.path.size - 1]
 
-  <g class="outlook {game.person(who).tint()}" class.selected={who == game.selected}>
+  <g class="forecast {game.person(who).tint()}" class.picked={who == game.picked}>
     if forecast.meeting is some(event) { <Meeting event={event}/> }
     <polyline class="edging" points={points}/>
-    <polyline class="forecast" points={points}/>
+    <polyline class="dashes" points={points}/>
     <g transform="translate({end.x} {end.y})">
       if forecast.status is :stopped(_) {
         <path class="dead-end" d="M -220 -220 l 440 440 m 0 -440 l -440 440"/>
@@ -117,7 +117,7 @@ view Arrow(who: Size) {
   origin = game.puzzle.party[who].position
   tip = game.arrow_tip(who)
 
-  <g class="arrow {game.person(who).tint()}" class.selected={who == game.selected}>
+  <g class="arrow {game.person(who).tint()}" class.picked={who == game.picked}>
     <circle class="halo" cx={origin.x} cy={origin.y} r="880"/>
     <path class="casing" d="M {origin.x} {origin.y} L {tip.x} {tip.y}"/>
     <path class="shaft" d="M {origin.x} {origin.y} L {tip.x} {tip.y}"/>

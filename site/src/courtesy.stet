@@ -1,7 +1,6 @@
 // How a walker sees a collision coming, and which way they step to avoid it.
 //
 // A walker's number is their place in the list, which the page shows counted from 1.
-import ./geometry { Point }
 import ./walker { Walker }
 
 // Two people whose middles come nearer than this have had a near collision.

@@ -1,3 +1,4 @@
+import ./geometry { Point }
 import ./helpers { bystander_at, walker_at }
 
 const northbound = Walker { position: Point {}, aim: walker.Aim { heading: 0, pace: :walk } }

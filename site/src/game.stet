@@ -18,8 +18,8 @@ import ./win
 const grip_radius = 1100
 
 pub var puzzle_index: Size = 0
-pub var current = Round(puzzles.all[0], puzzles.all[0].opening_plan())
-pub var selected: Size = 0
+pub var round = Round(puzzles.all[0], puzzles.all[0].opening_plan())
+pub var picked: Size = 0
 
 // This is the plan that's saved. It's also the one on show, unless that came from a link.
 var own_plan = puzzles.all[0].opening_plan()
@@ -40,10 +40,10 @@ var drag: Drag? = none
 var refused: Size? = none
 live is_refusal_true = @refused is some(who) and is_locked(who) and not @is_released
 
-pub live puzzle = @current.puzzle
-pub live plan = @current.plan
-pub live is_released = @current.is_released
-pub live can_lock = @current.can_lock()
+pub live puzzle = @round.puzzle
+pub live plan = @round.plan
+pub live is_released = @round.is_released
+pub live can_lock = @round.can_lock()
 pub live can_undo = @history.can_undo()
 pub live can_redo = @history.can_redo()
 pub live run = @puzzle.run(@plan)
@@ -68,23 +68,23 @@ tested claim if @drag is some(drag) {
 
 pub fn person(who: Size) -> Person { cast.person(who, @puzzle.party.size) }
 
-pub fn is_locked(who: Size) -> Bool { @current.is_locked[who] }
+pub fn is_locked(who: Size) -> Bool { @round.is_locked[who] }
 
 pub fn open(index: Size) {
   end_drag()
-  @selected = 0
+  @picked = 0
   @refused = none
   @last_trails = []
   @history.clear()
   @puzzle_index = index
   @own_plan = saves.plan_for(puzzles.all[index])
-  @current = Round(puzzles.all[index], @own_plan)
+  @round = Round(puzzles.all[index], @own_plan)
 }
 
 // Shows someone else's plan. The player's own stays saved until they change this one.
 pub fn try_out(plan: Plan) {
   before = @version
-  @current.set_plan(plan)
+  @round.set_plan(plan)
   if @version != before { @history.record(before) }
 }
 
@@ -101,18 +101,18 @@ task follow_other_tabs {
   cancel_drag()
   @history.record(@version)
   @own_plan = @saved_plan
-  @current.set_plan(@own_plan)
+  @round.set_plan(@own_plan)
 }
 
 pub fn set_aim(who: Size, aim: Aim) {
-  select(who)
+  pick(who)
   before = @version
   put_aim(who, aim)
   finish_change(before)
 }
 
 fn put_aim(who: Size, aim: Aim) {
-  @current.set_aim(who, aim)
+  @round.set_aim(who, aim)
   say_if_locked(who)
 }
 
@@ -157,7 +157,7 @@ pub fn redo_change() {
 }
 
 fn restore(version: Version) {
-  @current.set_plan(version.shown)
+  @round.set_plan(version.shown)
   keep(version.own)
 }
 
@@ -176,37 +176,37 @@ pub fn use_best_plan() {
 pub fn ask(who: Size) {
   claim never uses Storage.set
 
-  if @drag is none { @selected = who }
-  @current.ask(who)
+  if @drag is none { @picked = who }
+  @round.ask(who)
 }
 
-pub fn answer(hint: Hint) { @current.answer(hint) }
+pub fn answer(hint: Hint) { @round.answer(hint) }
 
 pub fn follow_hint(asker: Size) {
-  select(asker)
+  pick(asker)
   before = @version
-  @current.follow_hint()
+  @round.follow_hint()
   finish_change(before)
 }
 
 pub fn release() {
   end_drag()
-  @current.release()
+  @round.release()
   @last_trails = List.filled_by(@plan.size, who => route.corners(@run, who, @run.last_tick()))
 }
 
-pub fn return_to_plan() { @current.return_to_plan() }
+pub fn return_to_plan() { @round.return_to_plan() }
 
-pub fn select(who: Size) {
+pub fn pick(who: Size) {
   end_drag()
-  @selected = who
+  @picked = who
 }
 
 // Picking the walker ends any drag first, so an interrupted one can't move them once they're
 // locked.
 pub fn toggle_lock(who: Size) {
-  select(who)
-  @current.toggle_lock(who)
+  pick(who)
+  @round.toggle_lock(who)
 }
 
 pub fn set_heading(who: Size, heading: Heading) { set_aim(who, Aim { ..@plan[who], heading }) }
@@ -236,7 +236,7 @@ pub fn start_drag(pointer: Int, point: Point) {
   @drag = Drag { pointer, before: @version }
   nearest = List.filled_by(@plan.size, who => who).min_by(who => reach(who, point))
   if nearest is some(who) and reach(who, point) < grip_radius {
-    @selected = who
+    @picked = who
   } else {
     move_drag(point)
   }
@@ -245,10 +245,10 @@ pub fn start_drag(pointer: Int, point: Point) {
 pub fn is_dragging(pointer: Int) -> Bool { @drag?.pointer == some(pointer) }
 
 pub fn move_drag(point: Point) {
-  origin = @puzzle.party[@selected].position
-  if point.is_within(grip_radius, origin) { return }
+  origin = @puzzle.party[@picked].position
+  if point.is_nearer_than(grip_radius, origin) { return }
 
-  put_aim(@selected, Aim { ..@plan[@selected], heading: point.minus(origin).heading() })
+  put_aim(@picked, Aim { ..@plan[@picked], heading: point.minus(origin).heading() })
 }
 
 pub fn end_drag() {
@@ -256,5 +256,5 @@ pub fn end_drag() {
 }
 
 pub fn cancel_drag() {
-  if @drag.take() is some(drag) { @current.set_plan(drag.before.shown) }
+  if @drag.take() is some(drag) { @round.set_plan(drag.before.shown) }
 }

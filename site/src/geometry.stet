@@ -16,7 +16,7 @@ pub spec fn squared_distance(a: Point, b: Point) -> Int {
   (a.x - b.x) * (a.x - b.x) + (a.y - b.y) * (a.y - b.y)
 }
 
-pub fn Point.is_within(self, distance: Int, other: Point) -> Bool {
+pub fn Point.is_nearer_than(self, distance: Int, other: Point) -> Bool {
   claim result == (squared_distance(self, other) < distance * distance)
 
   gap = other.minus(self)

@@ -6,9 +6,9 @@ expect Point { x: 3000, y: -4000 }.length() == 5000
 
 test "east is to the right of north" { expect along(0, 10).cross(along(90, 10)) > 0 }
 
-test "a point at exactly the distance isn't within it" {
+test "a point at exactly the distance isn't nearer than it" {
   corner = Point { x: 300, y: 400 }
-  expect Point {}.is_within(501, corner) and not Point {}.is_within(500, corner)
+  expect Point {}.is_nearer_than(501, corner) and not Point {}.is_nearer_than(500, corner)
 }
 
 test "a heading reads back from its displacement" {

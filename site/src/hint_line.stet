@@ -2,7 +2,7 @@
 import page
 import ./game
 import ./hint { Hint }
-import ./hints
+import ./hint_state
 import ./score { Score }
 import ./walker { Aim }
 import ./wording
@@ -13,7 +13,7 @@ pub view HintLine(who: Size, name: Str) {
   var room = 0.0
 
   task keep_room {
-    run while hints.asker == some(who)
+    run while hint_state.asker == some(who)
 
     await page.watch_rect("#answer-{who}", box => @room = max(@room, box?.height else 0.0))
   }
@@ -30,9 +30,9 @@ pub view HintLine(who: Size, name: Str) {
     "Hint"
   </button>
   <div id="answer-{who}" class="answer" style.min-height="{@room}px" role="status">
-    if hints.asker == some(who) {
+    if hint_state.asker == some(who) {
       <div class="hint">
-        if hints.shown is some(shown) { <Answer hint={shown}/> } else { <p>"Looking…"</p> }
+        if hint_state.shown is some(shown) { <Answer hint={shown}/> } else { <p>"Looking…"</p> }
       </div>
     }
   </div>
@@ -50,7 +50,7 @@ view Answer(hint: Hint) {
 
 view Aims(hint: Hint, group: [Size], promise: Score) {
   names = wording.list(group.map(who => name_of(who)))
-  locked = game.current.locked_against_hint().map(who => name_of(who))
+  locked = game.round.locked_against_hint().map(who => name_of(who))
 
   if group.size > 1 { <p>"{names} must change together."</p> }
   for who in group {
@@ -78,7 +78,7 @@ view Aims(hint: Hint, group: [Size], promise: Score) {
 fn name_of(who: Size) -> Text { game.person(who).name }
 
 fn roughly(aim: Aim) -> Text {
-  fan = hints.fan_round(aim.heading)
+  fan = hint_state.fan_round(aim.heading)
   "{aim.pace.label}, between {fan.from}° and {fan.to}°."
 }
 

@@ -65,10 +65,10 @@ pub fn press(event: KeyEvent) {
   if event.repeat and pressed is :release | :adjust | :play | :toggle_lock { return }
 
   match pressed {
-    :turn(degrees) => game.turn(game.selected, degrees)
+    :turn(degrees) => game.turn(game.picked, degrees)
     :change_pace(steps) => change_pace(steps)
-    :pick(who) => game.select(who)
-    :toggle_lock => game.toggle_lock(game.selected)
+    :pick(who) => game.pick(who)
+    :toggle_lock => game.toggle_lock(game.picked)
     :undo => game.undo_change()
     :redo => game.redo_change()
     :release => replay.release()
@@ -80,7 +80,7 @@ pub fn press(event: KeyEvent) {
 
 fn change_pace(steps: Int) {
   // This is said even when there's no faster or slower pace.
-  game.say_if_locked(game.selected)
-  pace = Pace.all.get(Int(game.plan[game.selected].pace) + steps) else return
-  game.set_pace(game.selected, pace)
+  game.say_if_locked(game.picked)
+  pace = Pace.all.get(Int(game.plan[game.picked].pace) + steps) else return
+  game.set_pace(game.picked, pace)
 }

@@ -25,7 +25,7 @@ test "a crossing opens with the street and Release in view, on a phone that's he
 test "swipes on the cards of a sideways phone bring Undo into view, and change nothing" {
   (width, height) = each((667, 375), (844, 390), (932, 430))
   tab = open_sized("/?crossing=4", width, height)
-  for (card, to_y) in [(css(".tint-0 > .name"), 150.0), (css(".tint-0 > p.outlook"), 5.0)] {
+  for (card, to_y) in [(css(".tint-0 > .name"), 150.0), (css(".tint-0 > p.forecast"), 5.0)] {
     expect is_in_view(tab, card, width, height)
     swipe(tab, card, to_y)
   }

@@ -2,7 +2,7 @@
 import ./game
 
 pub view Legend() {
-  <ul class={game.person(game.selected).tint()}>
+  <ul class={game.person(game.picked).tint()}>
     <li>
       <svg viewBox="0 0 40 20" aria-hidden="true">
         <path d="M 3 10 H 30"/><circle cx="31" cy="10" r="6"/>

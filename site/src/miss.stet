@@ -17,8 +17,8 @@ spec fn squared_to_door(run: Run, who: Size, tick: Size, shop: Shop) -> Int {
   squared_distance(run.scenes[tick].walkers[who].position, Point { x: shop.x, y: shop.y })
 }
 
-// Whether someone at this squared distance from a door is within so many millimeters of its mat.
-spec fn is_within(squared: Int, gap: Int) -> Bool {
+// Whether someone at this squared distance from a door is at most `gap` millimeters from its mat.
+spec fn mat_gap_is_at_most(squared: Int, gap: Int) -> Bool {
   squared <= (mat_radius + gap) * (mat_radius + gap)
 }
 
@@ -27,8 +27,9 @@ pub fn of(street: Street, run: Run, who: Size) -> Miss? {
 
   // There's a miss just if they aren't home, and came within three meters of an empty shop's mat.
   spec came_near = any shop: Shop {
-    is_free(street, run, shop)
-      and any tick in 0..run.scenes.size { is_within(squared_to_door(run, who, tick, shop), 3000) }
+    is_free(street, run, shop) and any tick in 0..run.scenes.size {
+      mat_gap_is_at_most(squared_to_door(run, who, tick, shop), 3000)
+    }
   }
 
   claim (result is not none) == (came_near and not run.finish()[who].is_inside())
@@ -39,8 +40,8 @@ pub fn of(street: Street, run: Run, who: Size) -> Miss? {
     miss.who == who
       and is_free(street, run, miss.shop)
       and 1 <= miss.tenths <= 30
-      and is_within(squared, miss.tenths * 100)
-      and (miss.tenths == 1 or not is_within(squared, miss.tenths * 100 - 100))
+      and mat_gap_is_at_most(squared, miss.tenths * 100)
+      and (miss.tenths == 1 or not mat_gap_is_at_most(squared, miss.tenths * 100 - 100))
   }
 
   // They never came nearer to any empty shop. Ties go to the earlier tick, and then by name.
@@ -98,11 +99,11 @@ fn nearest_approach(street: Street, run: Run, who: Size) -> (Size, Shop)? {
 // The gap is rounded up exactly, with no square root that would round it down first.
 fn tenths_between(point: Point, shop: Shop) -> Int? {
   spec squared = squared_distance(point, Point { x: shop.x, y: shop.y })
-  claim (result is not none) == is_within(squared, 3000)
+  claim (result is not none) == mat_gap_is_at_most(squared, 3000)
   claim if result is some(tenths) {
     1 <= tenths <= 30
-      and is_within(squared, tenths * 100)
-      and (tenths == 1 or not is_within(squared, tenths * 100 - 100))
+      and mat_gap_is_at_most(squared, tenths * 100)
+      and (tenths == 1 or not mat_gap_is_at_most(squared, tenths * 100 - 100))
   }
 
   for tenths in 1..=most_tenths {

@@ -6,7 +6,7 @@ with test_tabs
 
 const street = "#board"
 
-fn sentence_of(who: Int) -> Text { css(".tint-{who} > p.outlook") }
+fn sentence_of(who: Int) -> Text { css(".tint-{who} > p.forecast") }
 
 // The places are in millimeters from the middle of the street.
 fn drag_finger(tab: BrowserTab, from: (F64, F64), to: (F64, F64)) {
@@ -30,7 +30,7 @@ test "a swipe that starts on a card picks nobody, and a tap there does" {
 // One of each kind of thing that's on a card.
 const parts_of_card: List<Text> = [
   ".name", ".heading button:first-child", "input", ".heading span", ".segmented button:last-child",
-  "p.outlook", ".ask", ".lock",
+  "p.forecast", ".ask", ".lock",
 ]
 
 const bos_card = ".party > .tint-1"

@@ -11,7 +11,7 @@
   border-radius: var(--radius);
   background: var(--card);
 }
-.party .selected { border-color: var(--tint); box-shadow: 0 0 0 1.5px var(--tint) }
+.party .picked { border-color: var(--tint); box-shadow: 0 0 0 1.5px var(--tint) }
 /* A disabled control would swallow the click that picks its walker. */
 .party :disabled { pointer-events: none }
 .name { display: flex; align-items: center; justify-content: start; gap: 0.4rem; font-size: 1.1rem }
@@ -26,12 +26,12 @@
 .lock { height: auto; min-height: 0; padding-block: 0 }
 .lock[aria-pressed="true"] { background: var(--foreground); color: var(--paper) }
 
-.outlook, .history, .best { margin: 0; font-size: 0.8125rem }
+.forecast, .history, .best { margin: 0; font-size: 0.8125rem }
 
 /* A forecast's height doesn't depend on its words, or a turn could move the buttons below it. */
-.outlook { grid-column: 1 / 3; overflow: hidden; color: var(--muted-foreground); text-overflow: ellipsis; white-space: nowrap }
+.forecast { grid-column: 1 / 3; overflow: hidden; color: var(--muted-foreground); text-overflow: ellipsis; white-space: nowrap }
 @container (width < 21rem) {
-  .outlook { align-content: center; height: 2lh; white-space: normal }
+  .forecast { align-content: center; height: 2lh; white-space: normal }
 }
 
 .history, .best { display: flex; align-items: center }

@@ -37,8 +37,8 @@ view Controls(who: Size, aim: Aim) {
   is_locked = game.is_locked(who)
 
   // A finger that comes down here may be about to scroll, so only a whole click picks the walker.
-  <li class={person.tint()} class.selected={who == game.selected} on.click={game.select(who)}>
-    <button class="plain name" aria-pressed={who == game.selected} on.click={game.select(who)}>
+  <li class={person.tint()} class.picked={who == game.picked} on.click={game.pick(who)}>
+    <button class="plain name" aria-pressed={who == game.picked} on.click={game.pick(who)}>
       <Badge person={person}/>
       if is_locked { <Icon name={icons.lock} class="padlock"/> }
     </button>
@@ -67,12 +67,12 @@ view Controls(who: Size, aim: Aim) {
         </button>
       }
     </div>
-    <p class="outlook">{outlook(game.forecasts[who])}</p>
+    <p class="forecast">{in_words(game.forecasts[who])}</p>
     <HintLine who={who} name={person.name}/>
   </li>
 }
 
-fn outlook(forecast: Forecast) -> Text {
+fn in_words(forecast: Forecast) -> Text {
   if forecast.meeting is some(event) {
     other = game.person(event.sidestep.threat.other)
     return "Will step {event.sidestep.side.name} for {other.name} ({other.number}) at {wording.seconds(event.tick)}."

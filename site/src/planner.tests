@@ -49,20 +49,20 @@ test "going from three walkers to one picks the one that's there" {
 test "the forecast shows a dead end, or whom the walker will meet and where" {
   tab = open_crossing(1)
   aim(tab, "Ada", "270")
-  expect tab.texts(css("p.outlook")) == ["Will meet nobody, and go straight on."]
-  expect tab.attribute(css(".forecast"), "points") == "-6500,6500 -9500,6500"
+  expect tab.texts(css("p.forecast")) == ["Will meet nobody, and go straight on."]
+  expect tab.attribute(css(".forecast .dashes"), "points") == "-6500,6500 -9500,6500"
   expect tab.count(css(".dead-end")) == 1 and tab.count(css(".meeting")) == 0
 
   // At 45 degrees, 47 strides of 106 mm each way lead to (-1518, 1518), and she turns due north.
   aim(tab, "Ada", "45")
-  expect tab.texts(css("p.outlook")) == ["Will step left for Dr. Sato (4) at 4.7 s."]
-  expect tab.attribute(css(".forecast"), "points") == "-6500,6500 -1518,1518 -1518,-1482"
+  expect tab.texts(css("p.forecast")) == ["Will step left for Dr. Sato (4) at 4.7 s."]
+  expect tab.attribute(css(".forecast .dashes"), "points") == "-6500,6500 -1518,1518 -1518,-1482"
   expect tab.count(css(".dead-end")) == 0 and tab.texts(css(".meeting")) == ["4"]
 }
 
 test "a forecast with no meeting tells a planter from a light that changes first" {
   tab = open_tab("/?crossing=6&plan=321.amble-47.walk")
-  expect tab.texts(css("p.outlook"))
+  expect tab.texts(css("p.forecast"))
     == ["Will meet nobody before the light changes.", "Will meet nobody, and stop at a planter."]
 }
 

@@ -41,7 +41,7 @@ test "each walker's forecast, and the trail that they leave, is the path that th
   (tab, run) = open_last_crossing()
   for who in 0..3 {
     until = min((turning_ticks(run, who).first() else run.last_tick()) + 20, run.last_tick())
-    expect tab.attribute(css(".outlook.tint-{who} .forecast"), "points") == line(run, who, until)
+    expect tab.attribute(css(".forecast.tint-{who} .dashes"), "points") == line(run, who, until)
   }
 
   run_to_end(tab)

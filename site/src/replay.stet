@@ -65,7 +65,7 @@ fn move_to(ticks: F64) {
   @time = ticks.clamp(0.0, F64(game.run.last_tick()))
   if @tick >= @party_halt and not @is_judged {
     @is_judged = true
-    saves.keep_win(game.current)
+    saves.keep_win(game.round)
   }
 
   if @is_at_end {

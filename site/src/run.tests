@@ -73,7 +73,7 @@ test "two people on their own never bump, however their paths cross" (
   // Each would be near the middle after 35 ticks.
   first = geometry.along(180, paces.0.stride * 35)
   second = geometry.along(heading, -paces.1.stride * 35).plus(Point { x: offset.0, y: offset.1 })
-  if first.is_within(courtesy.personal_space, second) { return }
+  if first.is_nearer_than(courtesy.personal_space, second) { return }
 
   run = Run(
     Street {},
@@ -81,6 +81,6 @@ test "two people on their own never bump, however their paths cross" (
     70,
   )
   for scene in run.scenes {
-    expect not scene.walkers[0].position.is_within(2 * body_radius, scene.walkers[1].position)
+    expect not scene.walkers[0].position.is_nearer_than(2 * body_radius, scene.walkers[1].position)
   }
 }

@@ -65,13 +65,14 @@ fn expect_nothing_moves(tab: BrowserTab, shown: Str, presses: [Text]) {
   for button in presses {
     tab.click(button)
     expect places_on_page(tab) == places
-    expect not tab.overflows_horizontally(css("html, p.outlook"))
+    expect not tab.overflows_horizontally(css("html, p.forecast"))
   }
 
   expect not tab.is_visible(shown)
 }
 
-data Scene {
+// The buttons in `first` bring the sentence `shown` onto the cards, and `presses` take it away.
+data Trial {
   crossing: Int = 6,
   plan: Text,
   first: List<Text> = [],
@@ -80,32 +81,32 @@ data Scene {
 }
 
 // Crossing 6 is the quickest to search, and crossing 9 has the longest forecast.
-const scenes: List<Scene> = [
-  Scene {
+const trials: List<Trial> = [
+  Trial {
     crossing: 9,
     plan: "54.walk-276.amble-37.walk",
     shown: "Will step right for Dr. Haddad (14) at 2.0 s.",
     presses: ["Walk, Bo", "Undo", "Turn Ada left", "Undo", "Redo", "Hurry, Bo"],
   },
-  Scene {
+  Trial {
     plan: "321.walk-64.hurry",
     first: ["Hint for Ada"],
     shown: "Can get 1 of 2 home",
     presses: ["Amble, Ada", "Undo", "Redo", "Turn Bo left"],
   },
-  Scene {
+  Trial {
     plan: "321.walk-64.hurry",
     first: ["Hint for Bo"],
     shown: "Bo can't do better alone. Try Ada.",
     presses: ["Amble, Bo"],
   },
-  Scene {
+  Trial {
     plan: "354.hurry-33.hurry",
     first: ["Turn Bo right", "Hint for Ada"],
     shown: "This plan needs no hint.",
     presses: ["Undo"],
   },
-  Scene {
+  Trial {
     plan: "89.amble-269.amble",
     first: ["Turn Ada right", "Turn Bo right", "Lock Ada", "Lock Bo", "Hint for Ada"],
     shown: "Unlock Ada and Bo first",
@@ -115,19 +116,19 @@ const scenes: List<Scene> = [
 
 test "whatever a turn, a pace, Undo or Redo does to the words on the cards, none of them moves" {
   set_time_limit(120s)
-  scene = scenes[each(0..scenes.size)]
+  trial = trials[each(0..trials.size)]
 
   // The first is what the narrowest window has left beside a scroll bar.
   (width, height, has_touch) = each((305, 568, false), (390, 844, true))
   tab = open_sized(
-    "/?crossing={scene.crossing}&plan={scene.plan}",
+    "/?crossing={trial.crossing}&plan={trial.plan}",
     width,
     height,
     has_touch: has_touch,
   )
   tab.click("Dismiss")
-  for button in scene.first { tab.click(button) }
-  expect_nothing_moves(tab, scene.shown, scene.presses)
+  for button in trial.first { tab.click(button) }
+  expect_nothing_moves(tab, trial.shown, trial.presses)
 }
 
 test "nor do they when a group's hint goes after a replay, and after the phone has been turned" {

@@ -29,7 +29,7 @@ pub fn Shop.door(self) -> Point { Point { x: @x, y: @y } }
 pub data Planter { center: Point, radius: Int }
 
 pub fn Planter.blocks(self, point: Point) -> Bool {
-  point.is_within(@radius + body_radius, @center)
+  point.is_nearer_than(@radius + body_radius, @center)
 }
 
 // The parts of the street that differ from one puzzle to the next.
@@ -51,7 +51,7 @@ pub fn Street.door_at(self, point: Point) -> Shop? {
     (result == some(shop)) == (@open_shops.has(shop) and is_on_mat)
   }
 
-  @open_shops.first_where(shop => point.is_within(mat_radius, shop.door()))
+  @open_shops.first_where(shop => point.is_nearer_than(mat_radius, shop.door()))
 }
 
 pub fn is_in_square(point: Point) -> Bool {
@@ -79,5 +79,5 @@ pub fn is_in_road(point: Point) -> Bool {
   bend = half_road + curb_radius
   folded.x < bend
     and folded.y < bend
-    and not folded.is_within(curb_radius, Point { x: bend, y: bend })
+    and not folded.is_nearer_than(curb_radius, Point { x: bend, y: bend })
 }

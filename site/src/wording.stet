@@ -1,4 +1,4 @@
-// Figures and outcomes, in words.
+// Times, distances and lists of names, as the page writes them.
 import ./walker { ticks_per_second }
 
 pub fn seconds(ticks: Int) -> Text { "{(F64(ticks) / F64(ticks_per_second)).to_fixed(1)} s" }

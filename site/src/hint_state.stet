@@ -8,8 +8,8 @@ const fan_degrees = 20
 
 pub data Fan { from: Heading, to: Heading }
 
-pub live question = game.current.question
-pub live shown = game.current.hint
+pub live question = game.round.question
+pub live shown = game.round.hint
 
 // The walker whose Hint was pressed, for as long as there's something to show for it.
 pub live asker = if @shown is some(shown) { some(shown.question.who) } else { @question?.who }
