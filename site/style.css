@@ -15,9 +15,6 @@
 html, body { background: var(--paper) }
 h2, h3 { font-family: var(--font-heading) }
 
-/* The notice that a walker is locked has no use for its button, or for that button's key. */
-.toast button:empty, .toast button:empty + kbd { display: none }
-
 /* Each of the player's walkers has one color, on the street and beside it. */
 .tint-0 { --tint: #ff7452 }
 .tint-1 { --tint: #4cb8ff }

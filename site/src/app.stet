@@ -6,6 +6,7 @@ import ./board { Board }
 import ./game
 import ./help { HelpButton }
 import ./keys
+import ./lock_notice { LockNotice }
 import ./panel { Panel }
 import ./puzzle { Star }
 import ./puzzles
@@ -47,6 +48,7 @@ view Page() {
       <section class="panel" key={game.puzzle_index}><Panel/></section>
     </main>
     <toasts.ToastList/>
+    <LockNotice/>
     <tooltips.Tooltips/>
   </div>
 }

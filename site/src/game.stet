@@ -1,10 +1,10 @@
 // Which puzzle is open, and the player's plan for it.
 import extra/undo
-import widgets/toasts
 import ./cast { Person }
 import ./forecast
 import ./geometry { Heading, Point }
 import ./hint { Hint }
+import ./lock_notice
 import ./puzzle { Plan }
 import ./puzzles
 import ./round { Round }
@@ -35,10 +35,6 @@ pub var last_trails: List<List<Point>> = []
 // While a pointer is aiming, this has its id and the plan as it was before.
 data Drag { pointer: Int, before: Version }
 var drag: Drag? = none
-
-// The locked walker whom the player tried to aim, for as long as a notice says so.
-var refused: Size? = none
-live is_refusal_true = @refused is some(who) and is_locked(who) and not @is_released
 
 pub live puzzle = @round.puzzle
 pub live plan = @round.plan
@@ -73,7 +69,6 @@ pub fn is_locked(who: Size) -> Bool { @round.is_locked[who] }
 pub fn open(index: Size) {
   end_drag()
   @picked = 0
-  @refused = none
   @last_trails = []
   @history.clear()
   @puzzle_index = index
@@ -113,23 +108,7 @@ pub fn set_aim(who: Size, aim: Aim) {
 
 fn put_aim(who: Size, aim: Aim) {
   @round.set_aim(who, aim)
-  say_if_locked(who)
-}
-
-pub fn say_if_locked(who: Size) {
-  if is_locked(who) { @refused = who }
-}
-
-// There's one notice at a time, and it doesn't outlast its lock. Only a toast that has a button can
-// be waited for or taken away, so this has an empty one, which style.css hides.
-task show_refusal {
-  restart on @refused, @is_refusal_true
-
-  if @refused is some(who) and @is_refusal_true {
-    _ = await toasts.show_with_button("{person(who).name} is locked.", "", duration: 5s)
-  }
-
-  @refused = none
+  lock_notice.show_if_locked(who)
 }
 
 fn finish_change(before: Version) {
@@ -216,6 +195,14 @@ pub fn turn(who: Size, degrees: Int) {
 }
 
 pub fn set_pace(who: Size, pace: Pace) { set_aim(who, Aim { ..@plan[who], pace }) }
+
+// Goes to a faster or slower pace. If there is none, a locked walker still gets the notice.
+pub fn shift_pace(who: Size, steps: Int) {
+  match Pace.all.get(Int(@plan[who].pace) + steps) {
+    some(pace) => set_pace(who, pace)
+    none => lock_notice.show_if_locked(who)
+  }
+}
 
 // A walker's arrow reaches as far as they go in two seconds.
 pub fn arrow_tip(who: Size) -> Point {

@@ -2,7 +2,7 @@
 import widgets/shortcuts { Command }
 import ./game
 import ./replay
-import ./walker { Pace, ticks_per_second }
+import ./walker { ticks_per_second }
 
 pub type Action =
   | turn(Int)
@@ -66,7 +66,7 @@ pub fn press(event: KeyEvent) {
 
   match pressed {
     :turn(degrees) => game.turn(game.picked, degrees)
-    :change_pace(steps) => change_pace(steps)
+    :change_pace(steps) => game.shift_pace(game.picked, steps)
     :pick(who) => game.pick(who)
     :toggle_lock => game.toggle_lock(game.picked)
     :undo => game.undo_change()
@@ -76,11 +76,4 @@ pub fn press(event: KeyEvent) {
     :play => replay.toggle_playing()
     :skip(ticks) => replay.seek(replay.tick + ticks)
   }
-}
-
-fn change_pace(steps: Int) {
-  // This is said even when there's no faster or slower pace.
-  game.say_if_locked(game.picked)
-  pace = Pace.all.get(Int(game.plan[game.picked].pace) + steps) else return
-  game.set_pace(game.picked, pace)
 }
