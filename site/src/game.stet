@@ -1,9 +1,9 @@
 // Which puzzle is open, and the player's plan for it.
-import extra/undo
 import ./cast { Person }
 import ./forecast
 import ./geometry { Heading, Point }
 import ./hint { Hint }
+import ./history { Version }
 import ./lock_notice
 import ./puzzle { Plan }
 import ./puzzles
@@ -21,14 +21,6 @@ pub var puzzle_index: Size = 0
 pub var round = Round(puzzles.all[0], puzzles.all[0].opening_plan())
 pub var picked: Size = 0
 
-// This is the plan that's saved. It's also the one on show, unless that came from a link.
-var own_plan = puzzles.all[0].opening_plan()
-
-// Undo and Redo bring back both, so that going back to a link's plan doesn't save it.
-data Version { shown: Plan, own: Plan }
-var history = undo.History<Version>.new()
-live version = Version { shown: @plan, own: @own_plan }
-
 // Where each of the party went the last time that they were released.
 pub var last_trails: List<List<Point>> = []
 
@@ -40,8 +32,6 @@ pub live puzzle = @round.puzzle
 pub live plan = @round.plan
 pub live is_released = @round.is_released
 pub live can_lock = @round.can_lock()
-pub live can_undo = @history.can_undo()
-pub live can_redo = @history.can_redo()
 pub live run = @puzzle.run(@plan)
 pub live events = @run.events()
 pub live verdict = @puzzle.judge(@run)
@@ -70,17 +60,16 @@ pub fn open(index: Size) {
   end_drag()
   @picked = 0
   @last_trails = []
-  @history.clear()
   @puzzle_index = index
-  @own_plan = saves.plan_for(puzzles.all[index])
-  @round = Round(puzzles.all[index], @own_plan)
+  history.start_over(saves.plan_for(puzzles.all[index]))
+  @round = Round(puzzles.all[index], history.own_plan)
 }
+
+pub fn show_plan(plan: Plan) { @round.set_plan(plan) }
 
 // Shows someone else's plan. The player's own stays saved until they change this one.
 pub fn try_out(plan: Plan) {
-  before = @version
-  @round.set_plan(plan)
-  if @version != before { @history.record(before) }
+  history.step_without_saving(Version { shown: plan, own: history.own_plan })
 }
 
 live saved_plan = saves.plan_for(@puzzle)
@@ -91,19 +80,17 @@ task follow_other_tabs {
   run while not @is_released
   restart on @saved_plan
 
-  if @saved_plan == @own_plan { return }
+  if @saved_plan == history.own_plan { return }
 
   cancel_drag()
-  @history.record(@version)
-  @own_plan = @saved_plan
-  @round.set_plan(@own_plan)
+  history.step_without_saving(Version { shown: @saved_plan, own: @saved_plan })
 }
 
 pub fn set_aim(who: Size, aim: Aim) {
   pick(who)
-  before = @version
+  before = history.version
   put_aim(who, aim)
-  finish_change(before)
+  history.record_aims_and_save(before)
 }
 
 fn put_aim(who: Size, aim: Aim) {
@@ -111,44 +98,21 @@ fn put_aim(who: Size, aim: Aim) {
   lock_notice.show_if_locked(who)
 }
 
-fn finish_change(before: Version) {
-  if @version == before { return }
-
-  @history.record(before)
-  keep(@plan)
-}
-
-fn keep(plan: Plan) {
-  @own_plan = plan
-  saves.keep_plan(@puzzle, plan)
-}
-
 pub fn undo_change() {
   end_drag()
-  var earlier = copy @version
-  if not @is_released and @history.undo(edit earlier) { restore(earlier) }
+  history.undo_and_save()
 }
 
 pub fn redo_change() {
   end_drag()
-  var later = copy @version
-  if not @is_released and @history.redo(edit later) { restore(later) }
-}
-
-fn restore(version: Version) {
-  @round.set_plan(version.shown)
-  keep(version.own)
+  history.redo_and_save()
 }
 
 // This saves the best plan even if it's already on show, as a link's.
 pub fn use_best_plan() {
   end_drag()
   best = @best_win else return
-  wanted = Version { shown: best.plan, own: best.plan }
-  if @is_released or @version == wanted { return }
-
-  @history.record(@version)
-  restore(wanted)
+  if not @is_released { history.step_and_save(Version { shown: best.plan, own: best.plan }) }
 }
 
 // Picking a walker would end a drag and save it, so that's left out while there is one.
@@ -163,9 +127,9 @@ pub fn answer(hint: Hint) { @round.answer(hint) }
 
 pub fn follow_hint(asker: Size) {
   pick(asker)
-  before = @version
+  before = history.version
   @round.follow_hint()
-  finish_change(before)
+  history.record_aims_and_save(before)
 }
 
 pub fn release() {
@@ -220,7 +184,7 @@ fn reach(who: Size, point: Point) -> Int {
 pub fn start_drag(pointer: Int, point: Point) {
   if @is_released or @drag is not none { return }
 
-  @drag = Drag { pointer, before: @version }
+  @drag = Drag { pointer, before: history.version }
   nearest = List.filled_by(@plan.size, who => who).min_by(who => reach(who, point))
   if nearest is some(who) and reach(who, point) < grip_radius {
     @picked = who
@@ -239,7 +203,7 @@ pub fn move_drag(point: Point) {
 }
 
 pub fn end_drag() {
-  if @drag.take() is some(drag) { finish_change(drag.before) }
+  if @drag.take() is some(drag) { history.record_aims_and_save(drag.before) }
 }
 
 pub fn cancel_drag() {

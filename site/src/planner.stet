@@ -1,5 +1,6 @@
 // The panel in which the player sets each walker's heading and pace.
 import icons { Icon }
+import ./history
 import ./wording
 import ./badge { Badge }
 import ./forecast { Forecast }
@@ -13,10 +14,10 @@ pub view Planner() {
     for who, aim in game.plan key who { <Controls who={who} aim={aim}/> }
   </ul>
   <div class="history">
-    <button class="ghost small" disabled={not game.can_undo} on.click={game.undo_change()}>
+    <button class="ghost small" disabled={not history.can_undo} on.click={game.undo_change()}>
       <Icon name={icons.undo_2}/> "Undo"
     </button>
-    <button class="ghost small" disabled={not game.can_redo} on.click={game.redo_change()}>
+    <button class="ghost small" disabled={not history.can_redo} on.click={game.redo_change()}>
       <Icon name={icons.redo_2}/> "Redo"
     </button>
     <span>"Par: {game.puzzle.par.with_noun("sidestep")}"</span>
