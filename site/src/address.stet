@@ -3,7 +3,9 @@ import browser
 import router
 import widgets/toasts
 import ./game
+import ./history { Version }
 import ./plan_text
+import ./puzzle { Plan }
 import ./puzzles
 import ./saves
 
@@ -27,11 +29,17 @@ pub fn arrive() {
   open(linked else first_unsolved())
   text = shared else return
   if linked is not none and plan_text.parse(text, game.plan.size) is some(plan) {
-    game.try_out(plan)
+    show_linked_plan(plan)
     toasts.show("This is the plan from your link. Release it to see how it goes.")
   } else {
     toasts.show("The plan in that link couldn't be read.", kind: :warning)
   }
+}
+
+// The player's own plan stays saved until they change this one. The crossing has only just opened,
+// so there's no drag to end.
+pub fn show_linked_plan(plan: Plan) {
+  history.step_without_saving(Version { shown: plan, own: history.own_plan })
 }
 
 fn linked_puzzle() -> Size? {

@@ -3,6 +3,7 @@ import ./figure { Figure }
 import ./forecast { Forecast }
 import ./game
 import ./geometry { Heading }
+import ./hint { fan_round }
 import ./hint_state
 import ./route
 import ./run { Event }
@@ -47,7 +48,7 @@ view Padlock(who: Size) {
 }
 
 view Fan(who: Size, heading: Heading) {
-  fan = hint_state.fan_round(heading)
+  fan = fan_round(heading)
   origin = game.puzzle.party[who].position
   from = origin.plus(geometry.along(fan.from, fan_radius))
   to = origin.plus(geometry.along(fan.to, fan_radius))

@@ -2,11 +2,13 @@
 import widgets/toasts
 import widgets/tooltips
 import ./address
+import ./best_plan
 import ./board { Board }
 import ./game
 import ./help { HelpButton }
 import ./keys
 import ./lock_notice { LockNotice }
+import ./other_tabs
 import ./panel { Panel }
 import ./puzzle { Star }
 import ./puzzles
@@ -21,7 +23,7 @@ claim never uses round.Round.release except [replay.release]
 // game.stet says why an interrupted drag doesn't.
 claim never uses round.Round.set_plan except [
   round.Round.set_aim, round.Round.follow_hint, game.undo_change, game.redo_change,
-  game.use_best_plan, game.follow_other_tabs, game.try_out, game.cancel_drag,
+  best_plan.bring_back, other_tabs.follow, address.show_linked_plan, game.cancel_drag,
 ]
 
 // Nothing is saved but by these two, which go through the methods of Progress.

@@ -12,7 +12,6 @@ import ./route
 import ./run { Run }
 import ./saves
 import ./walker { Aim, Pace }
-import ./win
 
 // A press this near to a walker, or to the tip of their arrow, takes hold of them.
 const grip_radius = 1100
@@ -36,11 +35,6 @@ pub live run = @puzzle.run(@plan)
 pub live events = @run.events()
 pub live verdict = @puzzle.judge(@run)
 pub live forecasts = List.filled_by(@plan.size, who => forecast.of(@run, who))
-
-// The best plan is played again for its figures, so they're true and it wins. That's done only when
-// it changes, and not at each save.
-live saved_best = saves.saved_best_for(@puzzle)
-pub live best_win = if @saved_best is some(best) { win.of(@puzzle, best) } else { none }
 
 // How the crowd would cross if the player's walkers weren't there.
 pub live crowd_alone = Run(@puzzle.street, @puzzle.crowd, @puzzle.green_ticks)
@@ -67,25 +61,6 @@ pub fn open(index: Size) {
 
 pub fn show_plan(plan: Plan) { @round.set_plan(plan) }
 
-// Shows someone else's plan. The player's own stays saved until they change this one.
-pub fn try_out(plan: Plan) {
-  history.step_without_saving(Version { shown: plan, own: history.own_plan })
-}
-
-live saved_plan = saves.plan_for(@puzzle)
-
-// A plan that another tab saves is shown here too, so that the next change builds on it. It's a
-// step in the history, since the plan that it replaces may now be nowhere else.
-task follow_other_tabs {
-  run while not @is_released
-  restart on @saved_plan
-
-  if @saved_plan == history.own_plan { return }
-
-  cancel_drag()
-  history.step_without_saving(Version { shown: @saved_plan, own: @saved_plan })
-}
-
 pub fn set_aim(who: Size, aim: Aim) {
   pick(who)
   before = history.version
@@ -108,29 +83,11 @@ pub fn redo_change() {
   history.redo_and_save()
 }
 
-// This saves the best plan even if it's already on show, as a link's.
-pub fn use_best_plan() {
-  end_drag()
-  best = @best_win else return
-  if not @is_released { history.step_and_save(Version { shown: best.plan, own: best.plan }) }
-}
+pub fn open_question(who: Size) { @round.ask(who) }
 
-// Picking a walker would end a drag and save it, so that's left out while there is one.
-pub fn ask(who: Size) {
-  claim never uses Storage.set
+pub fn show_hint(hint: Hint) { @round.answer(hint) }
 
-  if @drag is none { @picked = who }
-  @round.ask(who)
-}
-
-pub fn answer(hint: Hint) { @round.answer(hint) }
-
-pub fn follow_hint(asker: Size) {
-  pick(asker)
-  before = history.version
-  @round.follow_hint()
-  history.record_aims_and_save(before)
-}
+pub fn show_hinted_aims() { @round.follow_hint() }
 
 pub fn release() {
   end_drag()
@@ -139,6 +96,8 @@ pub fn release() {
 }
 
 pub fn return_to_plan() { @round.return_to_plan() }
+
+pub fn set_picked(who: Size) { @picked = who }
 
 pub fn pick(who: Size) {
   end_drag()
@@ -192,6 +151,8 @@ pub fn start_drag(pointer: Int, point: Point) {
     move_drag(point)
   }
 }
+
+pub live is_drag_under_way = @drag is not none
 
 pub fn is_dragging(pointer: Int) -> Bool { @drag?.pointer == some(pointer) }
 

@@ -1,4 +1,5 @@
 // What to tell a player who asks about one walker, starting from the plan that they have.
+import ./geometry { Heading }
 import ./leeway
 import ./puzzle { Plan, Puzzle }
 import ./score { Score }
@@ -36,6 +37,16 @@ pub fn Hint.fits(self, plan: Plan) -> Bool {
   }
 
   true
+}
+
+const fan_degrees = 20
+
+// Until Show me is pressed, the player is told only the fan of headings that holds an aim.
+pub data Fan { from: Heading, to: Heading }
+
+pub fn fan_round(heading: Heading) -> Fan {
+  from = heading - heading % fan_degrees
+  Fan { from, to: geometry.turned(from, fan_degrees) }
 }
 
 // The result if one walker took this aim, and the others were left alone.

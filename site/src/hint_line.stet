@@ -1,7 +1,7 @@
 // A walker's Hint button, and the answer to it.
 import page
 import ./game
-import ./hint { Hint }
+import ./hint { Hint, fan_round }
 import ./hint_state
 import ./score { Score }
 import ./walker { Aim }
@@ -24,7 +24,7 @@ pub view HintLine(who: Size, name: Str) {
     aria-label="Hint for {name}"
     on.click={
       event.stop_propagation()
-      game.ask(who)
+      hint_state.ask(who)
     }
   >
     "Hint"
@@ -65,7 +65,7 @@ view Aims(hint: Hint, group: [Size], promise: Score) {
       <button
         class="link"
         aria-label="Show me {names}'s answer"
-        on.click={game.follow_hint(hint.question.who)}
+        on.click={hint_state.follow_and_save(hint.question.who)}
       >
         "Show me"
       </button>
@@ -78,7 +78,7 @@ view Aims(hint: Hint, group: [Size], promise: Score) {
 fn name_of(who: Size) -> Text { game.person(who).name }
 
 fn roughly(aim: Aim) -> Text {
-  fan = hint_state.fan_round(aim.heading)
+  fan = fan_round(aim.heading)
   "{aim.pace.label}, between {fan.from}° and {fan.to}°."
 }
 

@@ -1,18 +1,22 @@
-// Works out the hint that was asked for, and narrows each of its aims down to a fan of headings.
+// The page's side of a hint: asking, the search, and Show me. What a hint says is in hint.stet.
 import worker
 import ./game
-import ./geometry { Heading }
 import ./hint
-
-const fan_degrees = 20
-
-pub data Fan { from: Heading, to: Heading }
+import ./history
 
 pub live question = game.round.question
 pub live shown = game.round.hint
 
 // The walker whose Hint was pressed, for as long as there's something to show for it.
 pub live asker = if @shown is some(shown) { some(shown.question.who) } else { @question?.who }
+
+// Asking picks the walker. During a drag it doesn't, since the drag would have to be ended and saved.
+pub fn ask(who: Size) {
+  claim never uses Storage.set
+
+  if not game.is_drag_under_way { game.set_picked(who) }
+  game.open_question(who)
+}
 
 // A search can take seconds, so it has a thread of its own, which ends if the question is dropped.
 task search {
@@ -22,10 +26,12 @@ task search {
   found = await worker.run(() => hint.of(asked))
 
   // If the worker couldn't be loaded, a hint that holds up the page is better than none.
-  game.answer(found else hint.of(asked))
+  game.show_hint(found else hint.of(asked))
 }
 
-pub fn fan_round(heading: Heading) -> Fan {
-  from = heading - heading % fan_degrees
-  Fan { from, to: geometry.turned(from, fan_degrees) }
+pub fn follow_and_save(who_asked: Size) {
+  game.pick(who_asked)
+  before = history.version
+  game.show_hinted_aims()
+  history.record_aims_and_save(before)
 }

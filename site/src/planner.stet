@@ -1,13 +1,14 @@
 // The panel in which the player sets each walker's heading and pace.
 import icons { Icon }
+import ./best_plan
 import ./history
-import ./wording
 import ./badge { Badge }
 import ./forecast { Forecast }
 import ./game
 import ./hint_line { HintLine }
 import ./legend { Legend }
 import ./walker { Aim, Pace }
+import ./wording
 
 pub view Planner() {
   <ul class="party">
@@ -22,9 +23,9 @@ pub view Planner() {
     </button>
     <span>"Par: {game.puzzle.par.with_noun("sidestep")}"</span>
   </div>
-  if game.best_win is some(best) {
+  if best_plan.offered is some(best) {
     <div class="best">
-      <button class="small" on.click={game.use_best_plan()}>
+      <button class="small" on.click={best_plan.bring_back()}>
         <Icon name={icons.star}/> "My best plan"
       </button>
       <span>"{best.stars.with_noun("star")}, {best.sidesteps.with_noun("sidestep")}"</span>
