@@ -276,7 +276,7 @@ It's all in site/src. The rules use whole millimeters, so a shared plan plays ou
 | The rules | `geometry`, `street`, `walker`, `courtesy`, `scene`, `run`, `puzzle`, the nine `puzzles`, `round`, `win`, `progress`, `salvage` |
 | Hints | `score`, `hint`, `leeway` |
 | Worked out for the page | `route`, `forecast`, `fate`, `miss`, `pose`, `remarks`, `cast`, `wording`, `plan_text` |
-| The page's state | `game`, `history`, `best_plan`, `other_tabs`, `replay`, `hint_state`, `saves`, `address`, `keys`, `lock_notice` |
+| The page's state | `game`, `moves`, `drag`, `history`, `best_plan`, `other_tabs`, `replay`, `hint_state`, `saves`, `address`, `keys`, `lock_notice` |
 | The picture | `board`, `scenery`, `signal`, `figure`, `aiming`, `playback`, `bubble`, `gap` |
 | Round the picture | `app`, `panel`, `planner`, `hint_line`, `legend`, `transport`, `outcome`, `log`, `badge`, `help` |
 

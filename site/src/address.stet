@@ -4,13 +4,14 @@ import router
 import widgets/toasts
 import ./game
 import ./history { Version }
+import ./moves
 import ./plan_text
 import ./puzzle { Plan }
 import ./puzzles
 import ./saves
 
 pub fn open(index: Size) {
-  game.open(index)
+  moves.open_crossing(index)
   router.replace("?crossing={index + 1}")
   scroll_to_start()
 }

@@ -1,4 +1,5 @@
 // What's drawn on the street while the player makes a plan.
+import ./drag
 import ./figure { Figure }
 import ./forecast { Forecast }
 import ./game
@@ -116,7 +117,7 @@ view Meeting(event: Event) {
 
 view Arrow(who: Size) {
   origin = game.puzzle.party[who].position
-  tip = game.arrow_tip(who)
+  tip = drag.arrow_tip(who)
 
   <g class="arrow {game.person(who).tint()}" class.picked={who == game.picked}>
     <circle class="halo" cx={origin.x} cy={origin.y} r="880"/>

@@ -4,10 +4,14 @@ import widgets/tooltips
 import ./address
 import ./best_plan
 import ./board { Board }
+import ./drag
 import ./game
 import ./help { HelpButton }
+import ./hint_state
+import ./history
 import ./keys
 import ./lock_notice { LockNotice }
+import ./moves
 import ./other_tabs
 import ./panel { Panel }
 import ./puzzle { Star }
@@ -20,11 +24,22 @@ import ./saves
 claim never uses round.Round.release except [replay.release]
 
 // A whole plan can unlock a walker, so only these may set one. The first two never do unlock, and
-// game.stet says why an interrupted drag doesn't.
+// drag.stet says why an interrupted drag doesn't.
 claim never uses round.Round.set_plan except [
-  round.Round.set_aim, round.Round.follow_hint, game.undo_change, game.redo_change,
-  best_plan.bring_back, other_tabs.follow, address.show_linked_plan, game.cancel_drag,
+  round.Round.set_aim, round.Round.follow_hint, moves.undo, moves.redo,
+  best_plan.bring_back, other_tabs.follow, address.show_linked_plan, drag.cancel,
 ]
+
+// An aim changes only where that becomes an Undo step and is saved, at once or as a drag ends.
+claim never uses game.show_aim except [moves.aim_and_save, drag.start, drag.move_to]
+claim never uses game.show_hinted_aims except [hint_state.follow_and_save]
+
+// Picking, locking and opening a crossing end any drag first. A press that starts a drag may pick
+// too, and so may a hint when there's no drag.
+claim never uses game.set_picked except [moves.pick, drag.start, hint_state.ask]
+claim never uses game.toggle_lock except [moves.toggle_lock]
+claim never uses game.start_round except [moves.open_crossing]
+claim never uses history.start_over except [moves.open_crossing]
 
 // Nothing is saved but by these two, which go through the methods of Progress.
 claim never uses Storage.set except [saves.keep_plan, saves.keep_win]

@@ -1,4 +1,5 @@
 // The best plan that's kept for the open crossing, and going back to it.
+import ./drag
 import ./game
 import ./history { Version }
 import ./saves
@@ -11,7 +12,7 @@ pub live offered = if @saved_best is some(plan) { win.of(game.puzzle, plan) } el
 
 // This saves the best plan even if it's already on show, as a link's.
 pub fn bring_back() {
-  game.end_drag()
+  drag.end_and_save()
   if @offered is some(best) and not game.is_released {
     history.step_and_save(Version { shown: best.plan, own: best.plan })
   }

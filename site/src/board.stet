@@ -1,6 +1,7 @@
 // The picture of the crossing.
 import browser
 import ./aiming
+import ./drag
 import ./game
 import ./geometry { Point }
 import ./playback
@@ -28,7 +29,7 @@ action press(pointer: Int, place: Point) {
     await next_draw()
   }
 
-  game.start_drag(pointer, place)
+  drag.start(pointer, place)
 }
 
 fn is_taken(shop: Shop) -> Bool {
@@ -43,9 +44,9 @@ pub view Board() {
     role="img"
     aria-label="The crossing, seen from above"
     on.pointerdown={if event.button == 0 { press(event.id, place_of(event)) }}
-    on.pointermove={if game.is_dragging(event.id) { game.move_drag(place_of(event)) }}
-    on.pointerup={if game.is_dragging(event.id) { game.end_drag() }}
-    on.pointercancel={if game.is_dragging(event.id) { game.cancel_drag() }}
+    on.pointermove={if drag.is_held_by(event.id) { drag.move_to(place_of(event)) }}
+    on.pointerup={if drag.is_held_by(event.id) { drag.end_and_save() }}
+    on.pointercancel={if drag.is_held_by(event.id) { drag.cancel() }}
   >
     <scenery.Ground/>
     for shop in Shop.all {

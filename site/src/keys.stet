@@ -1,6 +1,7 @@
 // The keyboard's shortcuts. Only those that make sense at the moment are listed.
 import widgets/shortcuts { Command }
 import ./game
+import ./moves
 import ./replay
 import ./walker { ticks_per_second }
 
@@ -65,12 +66,12 @@ pub fn press(event: KeyEvent) {
   if event.repeat and pressed is :release | :adjust | :play | :toggle_lock { return }
 
   match pressed {
-    :turn(degrees) => game.turn(game.picked, degrees)
-    :change_pace(steps) => game.shift_pace(game.picked, steps)
-    :pick(who) => game.pick(who)
-    :toggle_lock => game.toggle_lock(game.picked)
-    :undo => game.undo_change()
-    :redo => game.redo_change()
+    :turn(degrees) => moves.turn(game.picked, degrees)
+    :change_pace(steps) => moves.shift_pace(game.picked, steps)
+    :pick(who) => moves.pick(who)
+    :toggle_lock => moves.toggle_lock(game.picked)
+    :undo => moves.undo()
+    :redo => moves.redo()
     :release => replay.release()
     :adjust => game.return_to_plan()
     :play => replay.toggle_playing()

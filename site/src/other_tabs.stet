@@ -1,5 +1,6 @@
 // A plan that another tab saves is shown here too, so that the next change builds on it.
 // Nothing calls this. Its task starts with the page, since app.stet imports the file.
+import ./drag
 import ./game
 import ./history { Version }
 import ./saves
@@ -14,6 +15,6 @@ pub task follow {
 
   if @saved_plan == history.own_plan { return }
 
-  game.cancel_drag()
+  drag.cancel()
   history.step_without_saving(Version { shown: @saved_plan, own: @saved_plan })
 }

@@ -7,6 +7,7 @@ import ./forecast { Forecast }
 import ./game
 import ./hint_line { HintLine }
 import ./legend { Legend }
+import ./moves
 import ./walker { Aim, Pace }
 import ./wording
 
@@ -15,10 +16,10 @@ pub view Planner() {
     for who, aim in game.plan key who { <Controls who={who} aim={aim}/> }
   </ul>
   <div class="history">
-    <button class="ghost small" disabled={not history.can_undo} on.click={game.undo_change()}>
+    <button class="ghost small" disabled={not history.can_undo} on.click={moves.undo()}>
       <Icon name={icons.undo_2}/> "Undo"
     </button>
-    <button class="ghost small" disabled={not history.can_redo} on.click={game.redo_change()}>
+    <button class="ghost small" disabled={not history.can_redo} on.click={moves.redo()}>
       <Icon name={icons.redo_2}/> "Redo"
     </button>
     <span>"Par: {game.puzzle.par.with_noun("sidestep")}"</span>
@@ -39,8 +40,8 @@ view Controls(who: Size, aim: Aim) {
   is_locked = game.is_locked(who)
 
   // A finger that comes down here may be about to scroll, so only a whole click picks the walker.
-  <li class={person.tint()} class.picked={who == game.picked} on.click={game.pick(who)}>
-    <button class="plain name" aria-pressed={who == game.picked} on.click={game.pick(who)}>
+  <li class={person.tint()} class.picked={who == game.picked} on.click={moves.pick(who)}>
+    <button class="plain name" aria-pressed={who == game.picked} on.click={moves.pick(who)}>
       <Badge person={person}/>
       if is_locked { <Icon name={icons.lock} class="padlock"/> }
     </button>
@@ -52,7 +53,7 @@ view Controls(who: Size, aim: Aim) {
             aria-label="{pace.label}, {person.name}"
             aria-pressed={pace == aim.pace}
             disabled={is_locked}
-            on.click={game.set_pace(who, pace)}
+            on.click={moves.set_pace(who, pace)}
           >
             {pace.label}
           </button>
@@ -63,7 +64,7 @@ view Controls(who: Size, aim: Aim) {
           class="lock"
           aria-label="Lock {person.name}"
           aria-pressed={is_locked}
-          on.click={game.toggle_lock(who)}
+          on.click={moves.toggle_lock(who)}
         >
           "Lock"
         </button>
@@ -93,7 +94,7 @@ view HeadingField(who: Size, name: Str, heading: Int, is_locked: Bool) {
       class="ghost icon"
       aria-label="Turn {name} left"
       disabled={is_locked}
-      on.click={game.turn(who, -1)}
+      on.click={moves.turn(who, -1)}
     >
       <Icon name={icons.rotate_ccw}/>
     </button>
@@ -102,14 +103,14 @@ view HeadingField(who: Size, name: Str, heading: Int, is_locked: Bool) {
       aria-label="{name}'s heading, in degrees from north"
       value={heading}
       disabled={is_locked}
-      on.change={game.set_heading(who, value.floor_mod(360))}
+      on.change={moves.set_heading(who, value.floor_mod(360))}
     />
     <span aria-hidden="true">"°"</span>
     <button
       class="ghost icon"
       aria-label="Turn {name} right"
       disabled={is_locked}
-      on.click={game.turn(who, 1)}
+      on.click={moves.turn(who, 1)}
     >
       <Icon name={icons.rotate_cw}/>
     </button>

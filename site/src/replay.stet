@@ -1,4 +1,5 @@
 // The clock that plays a released plan, and lets the player go back and forth through it.
+import ./drag
 import ./game
 import ./miss { Miss }
 import ./saves
@@ -33,6 +34,7 @@ live speed = if @is_slow {
 }
 
 pub fn release() {
+  drag.end_and_save()
   game.release()
   @time = 0.0
   @has_finished = false
