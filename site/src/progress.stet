@@ -8,6 +8,7 @@ import ./win { Win }
 type StarCount = Int where 0 <= it <= 3
 
 // The stars may be from before best plans were kept, so they can be more than the best plan's.
+// A new field needs a default, or salvage.stet will take every older entry for a damaged one.
 pub data Attempt { plan: Text = "", stars: StarCount = 0, best: Text? = none }
 pub Attempt is Json
 

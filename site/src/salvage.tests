@@ -13,6 +13,12 @@ test "sound text is read whole, with the entries of crossings that this version 
   expect of(text).notice() is none and read_whole(text).map(read => json.encode(read)) == text
 }
 
+// The entry is generated, so this covers any field that's added to Attempt.
+test "an entry with any of an attempt's fields is sound" (attempt: Attempt) {
+  text = saved_with([`"Tenth":` + json.encode(attempt)])
+  expect of(text).notice() is none and read_whole(text).map(read => json.encode(read)) == text
+}
+
 test "no character that's lost or changed in one entry changes another" {
   at = each(0..entries.size)
   for place in 0..entries[at].size {

@@ -10,27 +10,29 @@ import ./salvage { Salvage }
 const slot_key = "progress"
 
 // This slot refuses text that has any damage, and so sets it aside before saving over it.
-live saved = storage.slot(slot_key, Progress(), from_text: salvage.read_whole)
+live slot = storage.slot(slot_key, Progress(), from_text: salvage.read_whole)
 
-// This one is only read. What can be salvaged from it stands in until the next save.
-live saved_text = storage.slot(slot_key, "", from_text: as_it_is)
+// The same text, damaged or not. This slot is only read.
+live raw_text = storage.slot(slot_key, "", from_text: as_it_is)
 
-live salvaged = @saved_text.found.map(text => salvage.of(text))
-  else Salvage { progress: Progress() }
-
-live newest = @saved.found else @salvaged.progress
+// The page reads only this. While the text is damaged, what's left of it stands in until a save.
+live saved = if @slot.found is some(progress) { Salvage { progress } } else { salvage_text() }
 
 fn as_it_is(text: Str) -> Text? { text }
 
-pub fn report_damage() {
-  if @salvaged.notice() is some(notice) { toasts.show(notice, kind: :warning, duration: 0s) }
+fn salvage_text() -> Salvage {
+  @raw_text.found.map(text => salvage.of(text)) else Salvage { progress: Progress() }
 }
 
-pub fn stars_of(puzzle: Puzzle) -> Int { @newest.stars_of(puzzle) }
+pub fn report_damage() {
+  if @saved.notice() is some(notice) { toasts.show(notice, kind: :warning, duration: 0s) }
+}
 
-pub fn plan_for(puzzle: Puzzle) -> Plan { @newest.plan_for(puzzle) }
+pub fn stars_of(puzzle: Puzzle) -> Int { @saved.progress.stars_of(puzzle) }
 
-pub fn saved_best_for(puzzle: Puzzle) -> Plan? { @newest.saved_best_for(puzzle) }
+pub fn plan_for(puzzle: Puzzle) -> Plan { @saved.progress.plan_for(puzzle) }
+
+pub fn saved_best_for(puzzle: Puzzle) -> Plan? { @saved.progress.saved_best_for(puzzle) }
 
 pub fn keep_plan(puzzle: Puzzle, plan: Plan) { change(it => it.keep_plan(puzzle, plan)) }
 
@@ -40,9 +42,9 @@ pub fn keep_win(round: Round) {
 
 // A slot that can't be read starts from nothing, so what was salvaged is put back first.
 fn change(make_change: pure fn(edit Progress)) {
-  @saved_text.read_again()
-  rescued = copy @salvaged.progress
-  @saved.change(it => {
+  @raw_text.read_again()
+  rescued = salvage_text().progress
+  @slot.change(it => {
     if it.is_empty() { it = copy rescued }
     make_change(edit it)
   })
