@@ -1,5 +1,5 @@
 import test_tabs { css, open_tab }
-import ./page_helpers { aim, heading_of, open_crossing, open_on, plan_of }
+import ./page_helpers { aim, heading_of, notices, open_crossing, open_on, plan_of, saved_plan_of }
 import ./puzzles
 
 with test_tabs
@@ -13,8 +13,8 @@ test "a copied link shows a friend the same plan" {
   expect link.starts_with("http") and link.ends_with("/?crossing=4&plan=133.hurry-102.walk")
 
   friend = open_tab("/?crossing=4&plan=133.hurry-102.walk", browser: "friend")
-  expect friend.texts(css("h2")) == ["Crossing 4 Short Green"] and heading_of(friend, "Bo") == "102"
-  expect friend.texts(css(".segmented [aria-pressed=true]")) == ["Hurry", "Walk"]
+  expect friend.texts(css("h2")) == ["Crossing 4 Short Green"]
+  expect plan_of(friend) == "133.hurry-102.walk"
 }
 
 test "looking at a friend's plan doesn't lose your own" {
@@ -52,13 +52,12 @@ test "undoing a change to a friend's plan makes your own the saved one again" {
 test "a link is a step only if it isn't your own plan, and a press that changes nothing isn't one" {
   tab = open_crossing(1)
   aim(tab, "Ada", "10")
-  saved = tab.stored(:local, "progress")
   tab.visit("/?crossing=1&plan=10.walk")
   expect tab.is_disabled("Undo")
 
   tab.visit("/?crossing=1&plan=11.walk")
   tab.click("Walk, Ada")
-  expect plan_of(tab) == "11.walk" and tab.stored(:local, "progress") == saved
+  expect plan_of(tab) == "11.walk" and saved_plan_of(tab, 1) == "10.walk"
   tab.click("Undo")
   expect plan_of(tab) == "10.walk" and tab.is_disabled("Undo")
 }
@@ -71,7 +70,7 @@ test "with no query, the first crossing that has no star opens, or else the very
   entries = won.map(crossing => `"` + puzzles.all[crossing - 1].title + `":{"stars":1}`)
   tab = open_on(`{"attempts":{` + entries.join(",") + "}}", address: "/")
   expect tab.texts(css("h2")) == [heading] and tab.address() == "/?crossing={number}"
-  expect tab.count(css("[data-kind]")) == 0
+  expect notices(tab).is_empty()
 }
 
 test "a broken link opens the first crossing, and says that its plan couldn't be read" {

@@ -1,6 +1,9 @@
 // The best plan that's kept for each crossing, as the page offers it.
 import test_tabs { BrowserTab, css, open_tab }
-import ./page_helpers { aim, follow_solution, heading_of, open_crossing, run_to_end }
+import ./page_helpers {
+  aim, follow_solution, heading_of, notices, open_crossing, open_on, plan_of, run_to_end,
+  stars_shown,
+}
 import ./puzzles
 
 with test_tabs
@@ -17,8 +20,6 @@ fn play_at(tab: BrowserTab, heading: Int) {
   run_to_end(tab)
   tab.click("Adjust the plan")
 }
-
-fn pace_shown(tab: BrowserTab) -> Text { tab.texts(css(".segmented [aria-pressed=true]")).join("") }
 
 test "a winning plan outlasts another try, and comes back as one step that's saved" {
   tab = open_crossing(1)
@@ -43,10 +44,11 @@ test "a win with a link's plan is kept as the best, and leaves the latest plan a
   tab = open_tab("/?crossing=2&plan=318.hurry")
   run_to_end(tab)
   tab.reload()
-  expect heading_of(tab, "Ada") == "315" and pace_shown(tab) == "Walk"
-  expect tab.count(css("nav [aria-current] .won")) == 3
+  expect plan_of(tab) == "315.walk"
+  expect stars_shown(tab, crossing: 2) == 3
+    and tab.name_of(css("nav [aria-current]")) == "Crossing 2"
   tab.click("My best plan")
-  expect heading_of(tab, "Ada") == "318" and pace_shown(tab) == "Hurry"
+  expect plan_of(tab) == "318.hurry"
 }
 
 // How some headings turn out on the first crossing, at a walk. The last two tie.
@@ -141,15 +143,11 @@ test "a replay that was paused doesn't replace a better win from another tab" {
 }
 
 test "a save from before best plans has none until the next win, and keeps its stars" {
-  tab = open_crossing(1)
-  tab.store(:local, "progress", `{"attempts":{"After You":{"plan":"10.walk","stars":3}}}`)
-  tab.reload()
-  expect heading_of(tab, "Ada") == "10"
-    and offer(tab) is none
-    and tab.count(css("[data-kind]")) == 0
+  tab = open_on(`{"attempts":{"After You":{"plan":"10.walk","stars":3}}}`)
+  expect heading_of(tab, "Ada") == "10" and offer(tab) is none and notices(tab).is_empty()
   play_at(tab, 115)
   aim(tab, "Ada", "10")
-  expect tab.count(css("nav .won")) == 3 and offer(tab) == "1 star, 2 sidesteps"
+  expect stars_shown(tab) == 3 and offer(tab) == "1 star, 2 sidesteps"
   expect_to_get_back(tab, :neater)
 }
 
@@ -200,9 +198,7 @@ test "a win doesn't replace a better one that this tab hasn't heard of" {
 }
 
 test "a saved best plan that doesn't win isn't offered, and any win replaces it" {
-  tab = open_crossing(1)
-  tab.store(:local, "progress", `{"attempts":{"After You":{"stars":3,"best":"10.walk"}}}`)
-  tab.reload()
+  tab = open_on(`{"attempts":{"After You":{"stars":3,"best":"10.walk"}}}`)
   expect offer(tab) is none
   play_at(tab, 66)
   expect offer(tab) == "1 star, 3 sidesteps"

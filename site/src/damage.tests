@@ -1,20 +1,11 @@
 // What the page does with saved text that has been damaged.
-import test_tabs { BrowserTab, css, open_tab }
-import ./page_helpers { aim, heading_of, open_on, run_to_end }
+import test_tabs { open_tab }
+import ./page_helpers { aim, heading_of, notices, open_on, run_to_end, stars_shown }
 import ./plan_text
 import ./puzzle { Puzzle }
 import ./puzzles
 
 with test_tabs
-
-fn stars_of(tab: BrowserTab, number: Int) -> Int {
-  tab.count(css("nav button:nth-child({number}) .won"))
-}
-
-// Each ends with the button that dismisses it.
-fn notices(tab: BrowserTab) -> List<Text> {
-  tab.texts(css("[data-kind]")).map(text => text.replace(" ×", ""))
-}
 
 fn notice_for(names: Str) -> Text {
   "Some of your saved progress for {names} couldn't be read. The rest has been kept."
@@ -25,16 +16,16 @@ const second_is_damaged = `{"attempts":{"After You":{"plan":"70.walk","stars":3}
 
 test "a damaged entry costs only its own crossing, which a notice names" {
   tab = open_on(second_is_damaged)
-  expect stars_of(tab, 1) == 3 and heading_of(tab, "Ada") == "70"
+  expect stars_shown(tab, crossing: 1) == 3 and heading_of(tab, "Ada") == "70"
   expect notices(tab) == [notice_for("Mind Your Pace")]
   tab.click("Crossing 2")
-  expect stars_of(tab, 2) == 0 and heading_of(tab, "Ada") == "315"
+  expect stars_shown(tab, crossing: 2) == 0 and heading_of(tab, "Ada") == "315"
 
   aim(tab, "Ada", "300")
   tab.reload()
   expect heading_of(tab, "Ada") == "300" and notices(tab).is_empty()
   tab.click("Crossing 1")
-  expect stars_of(tab, 1) == 3 and heading_of(tab, "Ada") == "70"
+  expect stars_shown(tab, crossing: 1) == 3 and heading_of(tab, "Ada") == "70"
   expect tab.stored(:local, "progress.unread") == second_is_damaged
 }
 
@@ -42,7 +33,7 @@ test "if none of the text can be read, the game starts afresh and says so" {
   saved = each("nonsense", "", "null", `{"attempts":[]}`)
   tab = open_on(saved)
   expect notices(tab) == ["Your saved progress couldn't be read, so the game starts afresh."]
-  expect stars_of(tab, 1) == 0 and heading_of(tab, "Ada") == "45"
+  expect stars_shown(tab, crossing: 1) == 0 and heading_of(tab, "Ada") == "45"
   aim(tab, "Ada", "10")
   expect tab.stored(:local, "progress.unread") == saved
 }
@@ -91,7 +82,7 @@ fn expect_only_these_are_lost(harms: [(CrossingIndex, Harm)], played: CrossingIn
   tab = open_on(saved)
   expect notices(tab) == if lost.is_empty() { [] } else { [notice_for(lost.join(", "))] }
   for at in 0..9 {
-    expect stars_of(tab, at + 1) == if harm_at.has(at) { 0 } else { 3 }
+    expect stars_shown(tab, crossing: at + 1) == if harm_at.has(at) { 0 } else { 3 }
   }
 
   tab.click("Crossing {played + 1}")
@@ -103,7 +94,7 @@ fn expect_only_these_are_lost(harms: [(CrossingIndex, Harm)], played: CrossingIn
 
   now = tab.stored(:local, "progress") else ""
   for at, entry in entries {
-    expect stars_of(tab, at + 1) == if harm_at.has(at) { 0 } else { 3 }
+    expect stars_shown(tab, crossing: at + 1) == if harm_at.has(at) { 0 } else { 3 }
     if at != played { expect now.contains(entry) == not harm_at.has(at) }
   }
 }
@@ -122,17 +113,17 @@ test "a damaged entry that has other crossings' names in it doesn't change them"
       + `"After You":{"plan":"70.walk","stars":3}}}`
   )
   expect notices(tab) == [notice_for("Mind Your Pace")]
-  expect stars_of(tab, 1) == 3 and stars_of(tab, 9) == 0
+  expect stars_shown(tab, crossing: 1) == 3 and stars_shown(tab, crossing: 9) == 0
 }
 
 test "a plan that can't be read is reported and set aside, and its crossing keeps its stars" {
   saved = `{"attempts":{"After You":{"stars":3,"` + each("plan", "best") + `":"70.wa"}}}`
   tab = open_on(saved)
   expect notices(tab) == [notice_for("After You")]
-  expect stars_of(tab, 1) == 3 and heading_of(tab, "Ada") == "45"
+  expect stars_shown(tab, crossing: 1) == 3 and heading_of(tab, "Ada") == "45"
   aim(tab, "Ada", "10")
   tab.reload()
-  expect notices(tab).is_empty() and stars_of(tab, 1) == 3
+  expect notices(tab).is_empty() and stars_shown(tab, crossing: 1) == 3
   expect tab.stored(:local, "progress.unread") == saved
 }
 
@@ -140,7 +131,8 @@ test "damage that comes while the page is open costs no other crossing, even if 
   tab = open_tab("/?crossing=3&plan=170.walk")
   tab.store(:local, "progress", second_is_damaged, is_heard: each(true, false))
   each(run_to_end(tab), aim(tab, "Ada", "10"))
-  expect stars_of(tab, 1) == 3 and tab.stored(:local, "progress.unread") == second_is_damaged
+  expect stars_shown(tab, crossing: 1) == 3
+    and tab.stored(:local, "progress.unread") == second_is_damaged
   tab.visit("/?crossing=1")
   expect heading_of(tab, "Ada") == "70" and notices(tab).is_empty()
 }
@@ -150,7 +142,7 @@ test "two tabs that opened on the same damage keep each other's work" {
   aim(first, "Ada", "71")
   aim(second, "Ada", "300")
   first.reload()
-  expect heading_of(first, "Ada") == "71" and stars_of(first, 1) == 3
+  expect heading_of(first, "Ada") == "71" and stars_shown(first, crossing: 1) == 3
   first.click("Crossing 2")
   expect heading_of(first, "Ada") == "300"
 }
@@ -160,13 +152,13 @@ test "damaged text isn't overwritten until there's room to set it aside" {
   tab.set_storage_full(true)
   aim(tab, "Ada", "10")
   expect tab.is_visible("Your changes couldn't be saved on this device.")
-  expect heading_of(tab, "Ada") == "10" and stars_of(tab, 1) == 3
+  expect heading_of(tab, "Ada") == "10" and stars_shown(tab, crossing: 1) == 3
   expect tab.stored(:local, "progress") == second_is_damaged
 
   tab.set_storage_full(false)
   aim(tab, "Ada", "11")
   tab.reload()
-  expect heading_of(tab, "Ada") == "11" and stars_of(tab, 1) == 3
+  expect heading_of(tab, "Ada") == "11" and stars_shown(tab, crossing: 1) == 3
   expect tab.stored(:local, "progress.unread") == second_is_damaged
 }
 
@@ -182,20 +174,25 @@ test "a field whose name is garbled is reported and set aside, and the entry's o
   expect tab.stored(:local, "progress.unread") == saved
 
   tab.reload()
-  expect notices(tab).is_empty() and stars_of(tab, 1) == if name == "stars" { 0 } else { 3 }
+  expect notices(tab).is_empty()
+    and stars_shown(tab, crossing: 1) == if name == "stars" { 0 } else { 3 }
   expect tab.is_visible("My best plan") == (name != "best")
 }
 
 test "a field that's absent, as in an old save, is no damage" {
   tab = open_on(`{"attempts":{"After You":{"plan":"10.walk","stars":3}}}`)
-  expect notices(tab).is_empty() and heading_of(tab, "Ada") == "10" and stars_of(tab, 1) == 3
+  expect notices(tab).is_empty()
+    and heading_of(tab, "Ada") == "10"
+    and stars_shown(tab, crossing: 1) == 3
   tab.click("Turn Ada right")
   expect tab.stored(:local, "progress.unread") is none
 }
 
 test "a null best plan is no damage" {
   tab = open_on(`{"attempts":{"After You":{"plan":"10.walk","stars":3,"best":null}}}`)
-  expect notices(tab).is_empty() and heading_of(tab, "Ada") == "10" and stars_of(tab, 1) == 3
+  expect notices(tab).is_empty()
+    and heading_of(tab, "Ada") == "10"
+    and stars_shown(tab, crossing: 1) == 3
   expect not tab.is_visible("My best plan")
   tab.click("Turn Ada right")
   expect tab.stored(:local, "progress.unread") is none
@@ -205,7 +202,9 @@ test "a null plan is reported and set aside, and its crossing keeps its stars an
   saved = `{"attempts":{"After You":{"plan":null,"stars":3,"best":"70.walk"}}}`
   tab = open_on(saved)
   expect notices(tab) == [notice_for("After You")]
-  expect stars_of(tab, 1) == 3 and heading_of(tab, "Ada") == "45" and tab.is_visible("My best plan")
+  expect stars_shown(tab, crossing: 1) == 3
+    and heading_of(tab, "Ada") == "45"
+    and tab.is_visible("My best plan")
   tab.click("Turn Ada right")
   expect tab.stored(:local, "progress.unread") == saved
 }
@@ -214,5 +213,5 @@ test "if the only entry is lost, the notice names its crossing and says that the
   tab = open_on(`{"attempts":{"After You":{"plan":"10.walk","stars":4}}}`)
   expect notices(tab)
     == ["Your saved progress for After You couldn't be read, so the game starts afresh."]
-  expect stars_of(tab, 1) == 0 and heading_of(tab, "Ada") == "45"
+  expect stars_shown(tab, crossing: 1) == 0 and heading_of(tab, "Ada") == "45"
 }

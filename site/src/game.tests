@@ -1,6 +1,6 @@
 // The page is played beside a plain model of its plans, its undo, its stars and its best plans.
-import test_tabs { BrowserTab, css, open_tab, role }
-import ./page_helpers { ask_hint, heading_of }
+import test_tabs { BrowserTab, open_tab, role }
+import ./page_helpers { ask_hint, plan_of, stars_shown }
 
 type Step =
   | solve
@@ -98,16 +98,13 @@ fn expect_agreement(steps: [Step]) {
   for step in steps {
     play(tab, step, model)
     model.step(step)
-    for at, stars in model.stars {
-      expect tab.count(css("nav button:nth-child({at + 1}) .won")) == stars
-    }
+    for at, stars in model.stars { expect stars_shown(tab, crossing: at + 1) == stars }
 
     expect tab.is_visible("Adjust the plan") == model.is_released
     if model.is_released { continue }
 
     aim = model.aims[model.open]
-    expect heading_of(tab, "Ada") == "{aim.heading}"
-    expect tab.texts(css(".segmented [aria-pressed=true]")) == [aim.pace.label]
+    expect plan_of(tab) == "{aim.heading}.{aim.pace.name}"
     expect tab.is_disabled("Undo") == model.earlier.is_empty()
     expect tab.is_disabled("Redo") == model.undone.is_empty()
     expect tab.is_visible("My best plan") == (model.best() is not none)

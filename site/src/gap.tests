@@ -1,5 +1,5 @@
 import test_tabs { BrowserTab, css, open_tab, wait }
-import ./page_helpers { run_to_end }
+import ./page_helpers { clock_of, run_to_end }
 
 with test_tabs
 
@@ -19,7 +19,7 @@ test "pressing a near miss pauses the replay there, and draws the gap" {
   tab.click("Play")
   tab.click(missed_books)
   wait(1s)
-  expect tab.texts(css(".clock")) == ["15.7 s"] and tab.is_visible("Play")
+  expect clock_of(tab) == "15.7 s" and tab.is_visible("Play")
   expect tab.texts(css(".gap")) == ["0.3 m"]
 
   // She's (1305, 671) from the door, which is 1,467 mm, and the mat's edge is 1,200 mm of the way.
@@ -54,7 +54,7 @@ test "on a phone, the keyboard can press a near miss, which brings the street ba
   expect tab.bounding_box(css("#board")).y < -50.0
   tab.press(each("enter", "space"))
   wait(1s)
-  expect tab.texts(css(".clock")) == ["9.3 s"] and tab.texts(css(".gap")) == ["2.8 m"]
+  expect clock_of(tab) == "9.3 s" and tab.texts(css(".gap")) == ["2.8 m"]
   expect tab.bounding_box(css("#board")).y > -1.0
   expect not tab.overflows_horizontally(css("html, .outcome"))
 }

@@ -1,9 +1,10 @@
 import test_tabs { BrowserTab, css, open_tab, wait }
-import ./page_helpers { aim, ask_hint, heading_of, open_crossing, plan_of, run_to_end }
+import ./page_helpers {
+  aim, ask_hint, awards, has_no_hint, heading_of, hint_words, locked, open_crossing, picked,
+  plan_of, run_to_end, stars_shown,
+}
 
 with test_tabs
-
-fn said(tab: BrowserTab) -> List<Text> { tab.texts(css(".hint p")) }
 
 test "a hint gives one walker's pace and a fan of headings, and changes nothing" {
   tab = open_crossing(4)
@@ -14,7 +15,7 @@ test "a hint gives one walker's pace and a fan of headings, and changes nothing"
   expect heading_of(tab, "Ada") == "133"
 
   tab.click("Crossing 5")
-  expect tab.count(css(".hint")) == 0 and tab.count(css(".fan")) == 0
+  expect has_no_hint(tab)
 }
 
 test "showing every walker's answer solves the crossing" {
@@ -26,39 +27,39 @@ test "showing every walker's answer solves the crossing" {
   }
 
   run_to_end(tab)
-  expect tab.count(css(".stars .earned")) == 3
+  expect awards(tab).size == 3
 }
 
 test "asking saves nothing, and Show me saves a plan but earns no stars until it's released" {
   tab = open_tab("/?crossing=1&plan=66.walk")
   ask_hint(tab, "Ada")
-  expect said(tab) == ["Walk, between 60° and 80°.", "Can get everyone home, with 3 stars"]
+  expect hint_words(tab) == ["Walk, between 60° and 80°.", "Can get everyone home, with 3 stars"]
   expect plan_of(tab) == "66.walk" and tab.stored(:local, "progress") is none
 
   tab.click("Show me Ada's answer")
   expect plan_of(tab) == "70.walk"
-  expect tab.count(css("nav .won")) == 0 and not tab.is_visible("My best plan")
+  expect stars_shown(tab) == 0 and not tab.is_visible("My best plan")
   ask_hint(tab, "Ada")
-  expect said(tab) == ["This plan needs no hint."] and tab.count(css(".fan, .hint button")) == 0
+  expect hint_words(tab) == ["This plan needs no hint."]
+    and tab.count(css(".fan, .hint button")) == 0
 
   tab.reload()
-  expect plan_of(tab) == "70.walk" and said(tab) == []
+  expect plan_of(tab) == "70.walk" and hint_words(tab) == []
 }
 
 test "hints lead from one walker to the next, and only the last is on show" {
   set_time_limit(120s)
   tab = open_crossing(4)
   ask_hint(tab, "Ada")
-  expect said(tab) == ["Hurry, between 100° and 120°.", "Can get 1 of 2 home"]
+  expect hint_words(tab) == ["Hurry, between 100° and 120°.", "Can get 1 of 2 home"]
   tab.click("Show me Ada's answer")
   expect plan_of(tab) == "119.hurry-47.walk"
 
   ask_hint(tab, "Ada")
-  expect said(tab) == ["Ada can't do better alone. Try Bo."] and tab.count(css(".fan")) == 0
+  expect hint_words(tab) == ["Ada can't do better alone. Try Bo."] and tab.count(css(".fan")) == 0
   ask_hint(tab, "Bo")
-  expect said(tab) == ["Walk, between 100° and 120°.", "Can get everyone home, with 3 stars"]
-  expect tab.count(css(".fan.tint-1")) == 1
-    and tab.texts(css(".name[aria-pressed=true]")) == ["2 Bo"]
+  expect hint_words(tab) == ["Walk, between 100° and 120°.", "Can get everyone home, with 3 stars"]
+  expect tab.count(css(".fan.tint-1")) == 1 and picked(tab) == ["2 Bo"]
   tab.click("Show me Bo's answer")
   expect plan_of(tab) == "119.hurry-102.walk"
 }
@@ -67,9 +68,9 @@ test "a hint builds on the walker who's already home" {
   set_time_limit(120s)
   tab = open_tab("/?crossing=8&plan=312.amble-146.amble-340.amble")
   ask_hint(tab, "Bo")
-  expect said(tab) == ["Bo can't do better alone. Try Ada."]
+  expect hint_words(tab) == ["Bo can't do better alone. Try Ada."]
   ask_hint(tab, "Ada")
-  expect said(tab) == ["Hurry, between 340° and 0°.", "Can get 2 of 3 home"]
+  expect hint_words(tab) == ["Hurry, between 340° and 0°.", "Can get 2 of 3 home"]
   tab.click("Show me Ada's answer")
   expect plan_of(tab) == "344.hurry-146.amble-340.amble"
   run_to_end(tab)
@@ -80,7 +81,7 @@ test "a group's hint has a fan for each of them, and Show me is one step" {
   set_time_limit(120s)
   tab = open_tab("/?crossing=7&plan=291.hurry-12.walk-323.walk")
   ask_hint(tab, "Cy")
-  expect said(tab) == [
+  expect hint_words(tab) == [
     "Ada and Bo must change together.", "Ada: Hurry, between 320° and 340°.",
     "Bo: Walk, between 20° and 40°.", "Can get everyone home, with 2 stars",
   ]
@@ -93,12 +94,10 @@ test "a group's hint has a fan for each of them, and Show me is one step" {
   tab.click("Redo")
 
   ask_hint(tab, "Cy")
-  expect said(tab) == ["Walk, between 320° and 340°.", "Can get everyone home, with 3 stars"]
+  expect hint_words(tab) == ["Walk, between 320° and 340°.", "Can get everyone home, with 3 stars"]
   tab.click("Show me Cy's answer")
   expect plan_of(tab) == "334.hurry-21.walk-320.walk"
 }
-
-fn has_no_hint(tab: BrowserTab) -> Bool { tab.count(css(".hint, .fan")) == 0 }
 
 test "a hint stays while its fan is searched, and goes for good when someone else is turned" {
   tab = open_crossing(4)
@@ -108,7 +107,7 @@ test "a hint stays while its fan is searched, and goes for good when someone els
   tab.click("Walk, Bo")
   tab.click("Release")
   tab.click("Adjust the plan")
-  expect said(tab) == ["Hurry, between 100° and 120°.", "Can get 1 of 2 home"]
+  expect hint_words(tab) == ["Hurry, between 100° and 120°.", "Can get 1 of 2 home"]
   expect tab.count(css(".fan")) == 1
 
   tab.click("Turn Bo right")
@@ -130,7 +129,7 @@ test "a hint goes however the other walker's aim comes to change" {
   tab.click("Turn Bo right")
   tab.click("Undo")
   ask_hint(tab, "Ada")
-  expect said(tab) == amble_north
+  expect hint_words(tab) == amble_north
 
   match each("Undo", "Redo", "My best plan", "Amble, Bo", "key", "tab", "tab in a replay") {
     "key" => {
@@ -155,7 +154,9 @@ test "a hint outlasts another tab's change to its own walker, and still keeps it
   ask_hint(tab, "Ada")
   other = open_crossing(6)
   aim(other, "Ada", "200")
-  expect plan_of(tab) == "200.walk-64.hurry" and said(tab) == amble_north and has_no_hint(other)
+  expect plan_of(tab) == "200.walk-64.hurry"
+    and hint_words(tab) == amble_north
+    and has_no_hint(other)
 
   tab.click("Show me Ada's answer")
   expect plan_of(other) == "353.amble-64.hurry"
@@ -167,7 +168,7 @@ test "a drag of someone else takes a hint away, even if it's interrupted" {
   tab = open_two_of_us()
   ask_hint(tab, "Ada")
   tab.click("2 Bo")
-  expect said(tab) == amble_north
+  expect hint_words(tab) == amble_north
   tab.finger_down(css("#board"), 0, 9000)
   tab.cancel_touch()
   expect plan_of(tab) == "321.walk-64.hurry" and has_no_hint(tab)
@@ -193,7 +194,7 @@ test "a hint with no fan outlasts a release, but goes at any change" {
   ask_hint(tab, "Ada")
   tab.click("Release")
   tab.click("Adjust the plan")
-  expect said(tab) == [message]
+  expect hint_words(tab) == [message]
   tab.click(each("Turn Ada left", "Turn Bo left"))
   expect has_no_hint(tab)
 }
@@ -222,7 +223,7 @@ test "the page responds while it looks, and a change abandons the search" {
   tab = open_crossing(9)
   expect plan_of(tab) == "54.walk-218.walk-37.walk"
   tab.click("Hint for Ada")
-  expect said(tab) == ["Looking…"]
+  expect hint_words(tab) == ["Looking…"]
   tab.click("Turn Bo right")
   expect heading_of(tab, "Bo") == "219" and has_no_hint(tab)
   wait(1m)
@@ -230,7 +231,7 @@ test "the page responds while it looks, and a change abandons the search" {
 
   tab.click("Undo")
   ask_hint(tab, "Ada")
-  expect said(tab) == ["Walk, between 40° and 60°.", "Can get 2 of 3 home"]
+  expect hint_words(tab) == ["Walk, between 40° and 60°.", "Can get 2 of 3 home"]
   tab.click("Show me Ada's answer")
   expect plan_of(tab) == "45.walk-218.walk-37.walk"
 }
@@ -238,7 +239,7 @@ test "the page responds while it looks, and a change abandons the search" {
 test "a search is abandoned by turning its own walker, releasing or opening a crossing" {
   tab = open_two_of_us()
   tab.click("Hint for Ada")
-  expect said(tab) == ["Looking…"]
+  expect hint_words(tab) == ["Looking…"]
   for button in each(
     ["Turn Ada left", "Undo"],
     ["Release", "Adjust the plan"],
@@ -254,11 +255,11 @@ test "a search is abandoned by turning its own walker, releasing or opening a cr
 test "a search gives way to the next one that's asked for" {
   tab = open_two_of_us()
   tab.click("Hint for Bo")
-  expect said(tab) == ["Looking…"]
+  expect hint_words(tab) == ["Looking…"]
   tab.click("Hint for Ada")
-  expect said(tab) == ["Looking…"]
+  expect hint_words(tab) == ["Looking…"]
   wait(1m)
-  expect said(tab) == amble_north
+  expect hint_words(tab) == amble_north
 }
 
 test "a hint can be followed by keyboard, and fits a phone" {
@@ -278,7 +279,7 @@ test "the controls below a hint stay put as it comes and goes" {
   tab.click("Hint for Ada")
   place = tab.bounding_box("Turn Bo right")
   wait(1s)
-  expect said(tab) == amble_north and tab.bounding_box("Turn Bo right") == place
+  expect hint_words(tab) == amble_north and tab.bounding_box("Turn Bo right") == place
   tab.click("Turn Bo right")
   expect has_no_hint(tab) and tab.bounding_box("Turn Bo right") == place
 }
@@ -293,16 +294,16 @@ test "a locked walker gets the same hint, but no Show me until they're unlocked"
   }
 
   wait(1s)
-  expect said(tab) == amble_north + ["Unlock Ada first"] and tab.count(css(".fan")) == 1
+  expect hint_words(tab) == amble_north + ["Unlock Ada first"] and tab.count(css(".fan")) == 1
   expect not tab.is_visible("Show me Ada's answer")
 
   tab.click("Lock Ada")
   tab.click("Show me Ada's answer")
-  expect plan_of(tab) == "353.amble-64.hurry" and tab.texts(css(".name:has(.padlock)")) == ["2 Bo"]
+  expect plan_of(tab) == "353.amble-64.hurry" and locked(tab) == ["Bo"]
 
   // Now the hint would change nobody, so a lock isn't in its way.
   tab.click("Lock Ada")
-  expect said(tab) == amble_north and tab.is_visible("Show me Ada's answer")
+  expect hint_words(tab) == amble_north and tab.is_visible("Show me Ada's answer")
 }
 
 test "a group's Show me waits for just the locked walkers whom it would change" {
@@ -322,7 +323,7 @@ test "a group's Show me waits for just the locked walkers whom it would change" 
   tab.click("Lock Bo")
   tab.click("Show me Ada and Bo's answer")
   expect plan_of(tab) == "334.hurry-21.walk-323.walk"
-  expect tab.texts(css(".name:has(.padlock)")) == ["1 Ada", "3 Cy"]
+  expect locked(tab) == ["Ada", "Cy"]
   run_to_end(tab)
-  expect tab.count(css(".stars .earned")) == 2
+  expect awards(tab).size == 2
 }

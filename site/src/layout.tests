@@ -1,10 +1,8 @@
 // Where the street and Release are, in windows of different shapes.
 import test_tabs { BrowserTab, css, wait }
-import ./page_helpers { open_sized, picked, plan_of, run_to_end, swipe }
+import ./page_helpers { awards, open_sized, picked, plan_of, run_to_end, swipe }
 
 with test_tabs
-
-const street = "#board"
 
 fn is_in_view(tab: BrowserTab, target: Str, width: Int, height: Int) -> Bool {
   box = tab.bounding_box(target)
@@ -18,7 +16,7 @@ test "a crossing opens with the street and Release in view, on a phone that's he
   (width, height, has_touch) =
     each((667, 375, true), (844, 390, true), (932, 430, true), (800, 600, false))
   tab = open_sized("/?crossing=4", width, height, has_touch: has_touch)
-  expect is_in_view(tab, css(street), width, height) and is_in_view(tab, "Release", width, height)
+  expect is_in_view(tab, css("#board"), width, height) and is_in_view(tab, "Release", width, height)
   expect not tab.overflows_horizontally(css("html"))
 }
 
@@ -36,7 +34,7 @@ test "swipes on the cards of a sideways phone bring Undo into view, and change n
 }
 
 test "the street is no higher than the smallest sideways phone" {
-  expect open_sized("/?crossing=4", 568, 320).bounding_box(css(street)).height <= 320.0
+  expect open_sized("/?crossing=4", 568, 320).bounding_box(css("#board")).height <= 320.0
 }
 
 test "a sideways phone shows the whole street from the start of a replay to its end" {
@@ -45,11 +43,11 @@ test "a sideways phone shows the whole street from the start of a replay to its 
   tab.tap("Dismiss")
   tab.tap("Release")
   for _ in 0..15 {
-    expect is_in_view(tab, css(street), 667, 375)
+    expect is_in_view(tab, css("#board"), 667, 375)
     wait(1s)
   }
 
-  expect is_in_view(tab, css(street), 667, 375) and tab.count(css(".stars .earned")) == 3
+  expect is_in_view(tab, css("#board"), 667, 375) and awards(tab).size == 3
 }
 
 // These run from the least to a large screen's, and lie on both sides of each change of layout.
@@ -66,11 +64,11 @@ test "the street fits every window, and opens in view with Release in every wide
   for width in widths {
     for height in heights {
       tab.resize(width, height)
-      box = tab.bounding_box(css(street))
+      box = tab.bounding_box(css("#board"))
       expect box.width <= F64(width) and box.height <= F64(height)
       expect not tab.overflows_horizontally(css("html, header, .party li"))
       if is_wide(width, height) {
-        expect is_in_view(tab, css(street), width, height)
+        expect is_in_view(tab, css("#board"), width, height)
           and is_in_view(tab, "Release", width, height)
       }
     }
@@ -84,9 +82,9 @@ test "in a wide window, however far it was scrolled, releasing leaves the street
   for pixels in [120.0, 2000.0] {
     tab.scroll_by(css(".actions"), 0, pixels)
     tab.press("r")
-    expect tab.is_visible("Pause") and is_in_view(tab, css(street), width, height)
+    expect tab.is_visible("Pause") and is_in_view(tab, css("#board"), width, height)
     tab.click("Skip to the end")
-    expect is_in_view(tab, css(street), width, height)
+    expect is_in_view(tab, css("#board"), width, height)
     tab.press("r")
   }
 }
@@ -108,5 +106,5 @@ test "in a wide window, however a crossing is opened, the street and Release are
     }
   }
 
-  expect is_in_view(tab, css(street), width, height) and is_in_view(tab, "Release", width, height)
+  expect is_in_view(tab, css("#board"), width, height) and is_in_view(tab, "Release", width, height)
 }

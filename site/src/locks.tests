@@ -1,22 +1,10 @@
 // Locking a walker, as the page offers it.
 import test_tabs { BrowserTab, css, open_tab, wait }
-import ./page_helpers { aim, heading_field, open_crossing, picked, plan_of, point_to, run_to_end }
+import ./page_helpers {
+  aim, awards, heading_field, locked, notices, open_crossing, picked, plan_of, point_to, run_to_end,
+}
 
 with test_tabs
-
-// Those whose Lock is pressed, who must be just those with a padlock on their card and the street.
-fn locked(tab: BrowserTab) -> List<Text> {
-  party: List<Text> = ["Ada", "Bo", "Cy"]
-  names = party[..tab.count(css(".lock"))].filter(
-    name => tab.attribute("Lock {name}", "aria-pressed") == "true"
-  )
-  expect tab.texts(css(".name:has(.padlock)")).map(badge => Text(badge[2..])) == names
-  for who, name in party {
-    expect tab.count(css("#board .padlock.tint-{who}")) == names.count(other => other == name)
-  }
-
-  names
-}
 
 // Of a walker's heading field, two turn buttons and three pace buttons.
 fn disabled_count(tab: BrowserTab, name: Str) -> Int {
@@ -31,8 +19,6 @@ fn disabled_count(tab: BrowserTab, name: Str) -> Int {
   controls.count(control => tab.is_disabled(control))
 }
 
-fn notices(tab: BrowserTab) -> List<Text> { tab.texts(css(".toast")) }
-
 test "a locked walker keeps their aim, whatever is pressed or dragged" {
   tab = open_crossing(4)
   tab.click("Lock Ada")
@@ -42,7 +28,7 @@ test "a locked walker keeps their aim, whatever is pressed or dragged" {
   point_to(tab, -3000, 3000)
   tab.pointer_up()
   expect plan_of(tab) == "133.walk-47.walk" and locked(tab) == ["Ada"]
-  expect notices(tab) == ["Ada is locked. ×"]
+  expect notices(tab) == ["Ada is locked."]
   expect disabled_count(tab, "Ada") == 6 and disabled_count(tab, "Bo") == 0
   expect tab.stored(:local, "progress") is none and tab.is_disabled("Undo")
 
@@ -64,7 +50,7 @@ test "a lock isn't in a link, and lasts through a win" {
 
   run_to_end(tab)
   tab.press("l")
-  expect tab.count(css(".stars .earned")) == 3 and tab.count(css(".padlock")) == 0
+  expect awards(tab).size == 3 and tab.count(css(".padlock")) == 0
   tab.click("Adjust the plan")
   expect locked(tab) == ["Ada"]
 }
@@ -190,7 +176,7 @@ test "each way of aiming a locked walker gives a brief notice" {
     key => tab.press(key)
   }
 
-  expect notices(tab) == ["Bo is locked. ×"] and plan_of(tab) == "133.walk-47.hurry"
+  expect notices(tab) == ["Bo is locked."] and plan_of(tab) == "133.walk-47.hurry"
   wait(6s)
   expect notices(tab) == []
 }
@@ -198,7 +184,7 @@ test "each way of aiming a locked walker gives a brief notice" {
 test "there's one notice at a time, about the last who was refused" {
   tab = open_crossing(4)
   for key in ["l", "left", "2", "l", "left"] { tab.press(key) }
-  expect notices(tab) == ["Bo is locked. ×"]
+  expect notices(tab) == ["Bo is locked."]
 
   // A toast stays while the pointer is on it.
   match each("wait", "hover", "dismiss") {
@@ -211,14 +197,14 @@ test "there's one notice at a time, about the last who was refused" {
   }
 
   tab.press("left")
-  expect notices(tab) == ["Bo is locked. ×"]
+  expect notices(tab) == ["Bo is locked."]
 }
 
 test "a notice goes with its lock, or at a release, and doesn't come back" {
   tab = open_crossing(7)
   tab.click("Lock Cy")
   tab.press("left")
-  expect notices(tab) == ["Cy is locked. ×"]
+  expect notices(tab) == ["Cy is locked."]
   for button in each(
     ["Lock Cy", "Lock Cy"],
     ["Release", "Adjust the plan"],

@@ -1,5 +1,5 @@
 import test_tabs { css }
-import ./page_helpers { aim, open_crossing }
+import ./page_helpers { aim, clock_of, open_crossing }
 
 with test_tabs
 
@@ -12,7 +12,7 @@ test "the log says who gave way to whom, and a line of it goes to that moment" {
   expect tab.count(css(".bend")) == 0 and tab.count(css(".to-come")) == 2
 
   tab.click("5.5 s 1 Ada stepped left for 2 Mr. Okafor")
-  expect tab.texts(css(".clock")) == ["5.5 s"] and tab.is_visible("Play")
+  expect clock_of(tab) == "5.5 s" and tab.is_visible("Play")
   expect tab.texts(css(".bubble")) == ["After you!", "No, after you!"]
   expect tab.count(css(".log .current")) == 2 and tab.count(css(".to-come")) == 0
 

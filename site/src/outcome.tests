@@ -1,5 +1,5 @@
 import test_tabs { css, open_tab, role, wait }
-import ./page_helpers { aim, follow_solution, open_crossing, run_to_end }
+import ./page_helpers { aim, awards, follow_solution, open_crossing, run_to_end, stars_shown }
 
 with test_tabs
 
@@ -14,8 +14,7 @@ test "a win is announced when the light changes, and leads on to the next crossi
 
   // She turns at (1200, 3695), and her 93rd stride of (63, -135) after that reaches the mat.
   expect tab.texts(css(".fates li")) == ["1 Ada reached the bookshop at 14.8 s."]
-  expect tab.texts(css(".stars .earned"))
-    == ["Everyone home", "Nobody stranded", "1 sidestep, par 1"]
+  expect awards(tab) == ["Everyone home", "Nobody stranded", "1 sidestep, par 1"]
   expect tab.count(css(".stranded")) == 0
 
   tab.type("Moment of the replay", "10")
@@ -47,7 +46,7 @@ test "a win that strands strangers and goes over par earns one star" {
   expect tab.texts(css(".stranded li")) == ["3 Mrs. Lind", "4 Dr. Sato"]
   expect tab.texts(css(".stars li"))
     == ["Everyone home", "Not earned: Nobody stranded", "Not earned: 2 sidesteps, par 1"]
-  expect tab.count(css("nav .won")) == 1 and tab.is_visible("Next crossing")
+  expect stars_shown(tab) == 1 and tab.is_visible("Next crossing")
 }
 
 test "when two want the same door, the second is told who has it" {
@@ -56,7 +55,7 @@ test "when two want the same door, the second is told who has it" {
   expect tab.texts(css(".outcome h3")) == ["1 of 2 got home"]
   expect tab.texts(css(".fates li"))
     == ["1 Ada reached the florist at 8.3 s.", "2 Bo found Ada already in the florist."]
-  expect tab.texts(css(".shop.taken")) == ["Florist"] and tab.count(css("nav .won")) == 0
+  expect tab.texts(css(".shop.taken")) == ["Florist"] and stars_shown(tab) == 0
 }
 
 test "the outcome tells a planter from a light that changed too soon" {
@@ -84,7 +83,7 @@ test "the whole game can be won on the page, with each walker in a different sho
     follow_solution(tab, number)
     run_to_end(tab)
     doors = tab.count(css(".shop.open"))
-    expect tab.count(css(".stars .earned")) == 3 and tab.count(css(".shop.taken")) == doors
+    expect awards(tab).size == 3 and tab.count(css(".shop.taken")) == doors
     expect Set.of(tab.texts(css(".fates li")).map(shop_in)).size == doors
     if number < 9 {
       expect tab.count(css(".finale")) == 0

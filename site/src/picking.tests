@@ -1,17 +1,15 @@
 // Who's picked, and so whom the next drag aims, under a finger as with a mouse.
 import test_tabs { BrowserTab, css, open_tab }
-import ./page_helpers { heading_field, open_sized, picked, plan_of, swipe }
+import ./page_helpers { heading_field, open_sized, picked, plan_of, saved_plan_of, swipe }
 
 with test_tabs
-
-const street = "#board"
 
 fn sentence_of(who: Int) -> Text { css(".tint-{who} > p.forecast") }
 
 // The places are in millimeters from the middle of the street.
 fn drag_finger(tab: BrowserTab, from: (F64, F64), to: (F64, F64)) {
-  tab.finger_down(css(street), from.0, from.1)
-  tab.finger_move(css(street), to.0, to.1)
+  tab.finger_down(css("#board"), from.0, from.1)
+  tab.finger_move(css("#board"), to.0, to.1)
   tab.finger_up()
 }
 
@@ -105,20 +103,16 @@ test "a tap or a click anywhere on a card picks its walker, even on a control th
 // On crossing 4.
 const bo = (-6500.0, 6000.0)
 
-fn saved_plan_is(tab: BrowserTab, plan: Str) -> Bool {
-  (tab.stored(:local, "progress") else "").contains("\"plan\":\"{plan}\"")
-}
-
 test "a heading that's being typed is kept, and a tap on another walker picks them" {
   tab = open_sized("/?crossing=4", 390, 844)
   tab.type(heading_field("Ada"), "119")
   match each("street", "mouse", "field", "card") {
     "street" => {
-      tab.finger_down(css(street), bo.0, bo.1)
+      tab.finger_down(css("#board"), bo.0, bo.1)
       tab.finger_up()
     }
     "mouse" => {
-      tab.point_at(css(street), bo.0, bo.1)
+      tab.point_at(css("#board"), bo.0, bo.1)
       tab.pointer_down()
       tab.pointer_up()
     }
@@ -126,7 +120,7 @@ test "a heading that's being typed is kept, and a tap on another walker picks th
     else => tab.tap(sentence_of(1))
   }
 
-  expect picked(tab) == ["2 Bo"] and saved_plan_is(tab, "119.walk-47.walk")
+  expect picked(tab) == ["2 Bo"] and saved_plan_of(tab, 4) == "119.walk-47.walk"
   drag_finger(tab, (0.0, bo.1), (4000.0, bo.1))
   expect plan_of(tab) == "119.walk-90.walk"
   tab.tap("Undo")

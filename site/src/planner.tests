@@ -1,5 +1,5 @@
 import test_tabs { css, open_tab }
-import ./page_helpers { aim, heading_of, open_crossing }
+import ./page_helpers { aim, heading_of, open_crossing, picked, plan_of }
 
 with test_tabs
 
@@ -10,7 +10,7 @@ test "a heading and a pace set the walker's arrow" {
   expect tab.attribute(css(".shaft"), "d") == "M -6500 6500 L -3500 6500"
   tab.click("Hurry, Ada")
   expect tab.attribute(css(".shaft"), "d") == "M -6500 6500 L -2500 6500"
-  expect tab.texts(css(".segmented [aria-pressed=true]")) == ["Hurry"]
+  expect plan_of(tab) == "90.hurry"
 }
 
 test "headings wrap round at north" {
@@ -36,14 +36,14 @@ test "one walker's controls pick that walker, and leave the others alone" {
   tab = open_crossing(4)
   tab.click("Turn Bo right")
   expect heading_of(tab, "Ada") == "133" and heading_of(tab, "Bo") == "48"
-  expect tab.texts(css(".name[aria-pressed=true]")) == ["2 Bo"]
+  expect picked(tab) == ["2 Bo"]
 }
 
 test "going from three walkers to one picks the one that's there" {
   tab = open_crossing(9)
   tab.click("3 Cy")
   tab.click("Crossing 1")
-  expect tab.texts(css(".name[aria-pressed=true]")) == ["1 Ada"]
+  expect picked(tab) == ["1 Ada"]
 }
 
 test "the forecast shows a dead end, or whom the walker will meet and where" {

@@ -1,9 +1,7 @@
-import test_tabs { BrowserTab, css, open_tab, wait }
-import ./page_helpers { heading_field, heading_of, open_crossing, point_to }
+import test_tabs { css, open_tab, wait }
+import ./page_helpers { clock_of, heading_field, heading_of, open_crossing, point_to }
 
 with test_tabs
-
-fn clock(tab: BrowserTab) -> Text { tab.texts(css(".clock")).join("") }
 
 test "the replay plays, pauses, and stops when the light changes" {
   tab = open_crossing(1)
@@ -12,17 +10,17 @@ test "the replay plays, pauses, and stops when the light changes" {
   wait(1650ms)
   tab.click("Pause")
   wait(5s)
-  expect clock(tab) == "2.0 s" and tab.texts(css(".signal.green")) == ["14"]
+  expect clock_of(tab) == "2.0 s" and tab.texts(css(".signal.green")) == ["14"]
 
   tab.click("Play")
   wait(15s)
-  expect clock(tab) == "16.0 s" and tab.texts(css(".signal")) == ["0"]
+  expect clock_of(tab) == "16.0 s" and tab.texts(css(".signal")) == ["0"]
   expect tab.count(css(".signal.green")) == 0
 
   tab.click("Slow motion")
   tab.click("Play")
   wait(1100ms)
-  expect clock(tab) == "0.4 s"
+  expect clock_of(tab) == "0.4 s"
 }
 
 test "the timeline shows a walker and their trail at any moment" {
@@ -30,7 +28,7 @@ test "the timeline shows a walker and their trail at any moment" {
   tab.click("Release")
   tab.type("Moment of the replay", "57")
   wait(1s)
-  expect clock(tab) == "5.7 s" and tab.texts(css(".signal")) == ["11"]
+  expect clock_of(tab) == "5.7 s" and tab.texts(css(".signal")) == ["11"]
   expect tab.attribute(css(".people .party"), "transform") == "translate(-1518 18)"
   expect tab.attribute(css(".trail"), "points") == "-6500,6500 -1518,1518 -1518,18 -1518,18"
 }
@@ -43,7 +41,7 @@ test "going back to the plan leaves the last trail, and a new release starts fro
   tab.click("Adjust the plan")
   expect tab.attribute(css(".last-trail"), "points") == "-6500,6500 -1518,1518 -1518,-9582"
   tab.click("Release")
-  expect clock(tab) == "0.0 s" and tab.is_visible("Pause")
+  expect clock_of(tab) == "0.0 s" and tab.is_visible("Pause")
 }
 
 test "opening another crossing ends the replay" {

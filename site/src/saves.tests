@@ -1,11 +1,11 @@
-import json
 import test_tabs { BrowserTab, css, open_tab, wait }
-import ./page_helpers { aim, follow_solution, heading_of, open_crossing, run_to_end }
+import ./page_helpers {
+  aim, awards, follow_solution, heading_of, open_crossing, open_on, plan_of, run_to_end,
+  saved_plan_of, stars_shown,
+}
 import ./puzzles
 
 with test_tabs
-
-fn stars_shown(tab: BrowserTab) -> Int { tab.count(css("nav .won")) }
 
 test "each crossing keeps its plan, through a change of crossing and a reload" {
   tab = open_crossing(4)
@@ -101,13 +101,7 @@ test "a plan that can't be saved stays on show, and the player is told" {
 }
 
 test "saved text that makes no sense is treated as a fresh start" {
-  tab = open_tab("/")
-  tab.store(
-    :local,
-    "progress",
-    each("nonsense", `{"attempts":{"After You":{"plan":"1.walk-2.walk"}}}`),
-  )
-  tab.reload()
+  tab = open_on(each("nonsense", `{"attempts":{"After You":{"plan":"1.walk-2.walk"}}}`))
   expect heading_of(tab, "Ada") == "45" and stars_shown(tab) == 0
 }
 
@@ -142,20 +136,18 @@ test "a worse win doesn't lower the stars, even from a tab that was opened befor
   second.click("Undo")
   expect heading_of(second, "Ada") == "115"
   run_to_end(second)
-  expect second.count(css(".stars .earned")) == 1
+  expect awards(second).size == 1
   second.reload()
   expect stars_shown(second) == 3
 }
 
 test "what an earlier version saved is still read, for every crossing" {
-  tab = open_tab("/")
   titles = [
     "After You", "Mind Your Pace", "Double Take", "Short Green", "Table for One",
     "Just the Two of Us", "Three's a Crowd", "Lunch Hour", "Rush Hour",
   ]
   attempts = titles.map(title => `"` + title + `":{"plan":"200.amble","stars":2}`)
-  tab.store(:local, "progress", `{"attempts":{` + attempts.join(",") + "}}")
-  tab.reload()
+  tab = open_on(`{"attempts":{` + attempts.join(",") + "}}")
   expect stars_shown(tab) == 18 and heading_of(tab, "Ada") == "200"
 }
 
@@ -171,14 +163,17 @@ test "with several walkers, the stars wait for the last of them, and go to their
   tab.type("Moment of the replay", "{last - 1}")
   expect stars_shown(tab) == 0
   tab.type("Moment of the replay", "{last}")
-  expect stars_shown(tab) == 3 and tab.count(css("nav [aria-current] .won")) == 3
+  expect stars_shown(tab) == 3 and stars_shown(tab, crossing: 4) == 3
+  expect tab.name_of(css("nav [aria-current]")) == "Crossing 4"
 }
 
-// The rest of these play the fourth crossing at a walk, so a plan is just Ada's and Bo's headings.
+// The rest of these play the fourth crossing.
 type Move = turn_ada | turn_bo | undo | redo | release_or_adjust | follow_link | reload
 type Moves = List<Move> where it.size <= 10
 
-const link = "/?crossing=4&plan=200.walk-300.walk"
+const opening_plan = "133.walk-47.walk"
+const linked_plan = "200.walk-300.walk"
+const link = "/?crossing=4&plan={linked_plan}"
 
 fn make(tab: BrowserTab, move: Move) {
   match move {
@@ -192,32 +187,22 @@ fn make(tab: BrowserTab, move: Move) {
   }
 }
 
-// This is none during a replay.
-fn plan_shown(tab: BrowserTab) -> Text? {
-  if tab.is_visible("Adjust the plan") { return none }
-
-  "{heading_of(tab, "Ada")} {heading_of(tab, "Bo")}"
-}
-
-fn plan_saved(tab: BrowserTab) -> Text {
-  stored = json.decode<Progress>(tab.stored(:local, "progress") else `{"attempts":{}}`)
-  stored.plan_for(puzzles.all[3]).map(aim => "{aim.heading}").join(" ")
-}
-
 test "what's saved is always the player's own plan, and the one on show if that's theirs" (
   moves: Moves,
 ) {
   set_time_limit(120s)
   tab = open_tab(link)
-  var own: List<Text> = [plan_saved(tab)]
+  var own: List<Text> = [opening_plan]
   for move in moves {
     make(tab, move)
-    if plan_shown(tab) is some(shown) {
+    kept = saved_plan_of(tab, 4) else opening_plan
+    if not tab.is_visible("Adjust the plan") {
+      shown = plan_of(tab)
       if move is :turn_ada | :turn_bo { own.push(shown) }
-      if own.has(shown) { expect plan_saved(tab) == shown }
+      if own.has(shown) { expect kept == shown }
     }
 
-    expect own.has(plan_saved(tab))
+    expect own.has(kept)
   }
 }
 
@@ -230,12 +215,15 @@ test "each tab plans from what's saved or from a link, and only a change of plan
   tabs = [open_tab("/?crossing=4"), open_tab("/?crossing=4")]
   for (is_second, move) in moves {
     mover = tabs[if is_second { 1 } else { 0 }]
-    before = plan_saved(mover)
+    before = saved_plan_of(mover, 4)
     make(mover, move)
-    after = plan_saved(mover)
+    after = saved_plan_of(mover, 4)
     if move is :release_or_adjust | :follow_link | :reload { expect after == before }
     for tab in tabs {
-      if plan_shown(tab) is some(shown) { expect shown == after or shown == "200 300" }
+      if tab.is_visible("Adjust the plan") { continue }
+
+      shown = plan_of(tab)
+      expect shown == (after else opening_plan) or shown == linked_plan
     }
   }
 }

@@ -1,6 +1,6 @@
 // A button that's pressed again and again stays under the pointer.
 import test_tabs { BrowserTab, css, wait }
-import ./page_helpers { aim, ask_hint, open_sized, plan_of, run_to_end }
+import ./page_helpers { aim, ask_hint, has_no_hint, open_sized, plan_of, run_to_end }
 
 with test_tabs
 
@@ -32,7 +32,7 @@ test "a turn button stays put when a group's hint goes" {
   ask_hint(tab, "Ada")
   expect tab.is_visible("Ada and Bo must change together.")
   press_twice_in_place(tab, "Turn Cy left", has_touch)
-  expect tab.count(css(".hint")) == 0 and plan_of(tab) == "291.hurry-12.walk-321.walk"
+  expect has_no_hint(tab) and plan_of(tab) == "291.hurry-12.walk-321.walk"
 }
 
 test "Undo stays put when a group's hint goes, so Redo isn't lost" {
