@@ -1,5 +1,5 @@
 import test_tabs { css, open_tab }
-import ./page_helpers { open_crossing, run_to_end }
+import ./page_helpers { open_crossing }
 
 with test_tabs
 
@@ -19,14 +19,6 @@ test "every crossing can be opened" {
   tab.click("Crossing {index + 1}")
   expect tab.count(css(".people .figure")) == puzzle.party.size + puzzle.crowd.size
   expect tab.count(css(".shop.open")) == puzzle.party.size
-}
-
-test "the page fits a phone, while planning and at the end" {
-  tab = open_crossing(9)
-  tab.resize(360, 740)
-  expect not tab.overflows_horizontally(css("html"))
-  run_to_end(tab)
-  expect not tab.overflows_horizontally(css("html"))
 }
 
 test "nothing that's pressed or typed at random breaks the page" {

@@ -38,6 +38,11 @@ test "if none of the text can be read, the game starts afresh and says so" {
   expect tab.stored(:local, "progress.unread") == saved
 }
 
+test "saved text that makes no sense is treated as a fresh start" {
+  tab = open_on(each("nonsense", `{"attempts":{"After You":{"plan":"1.walk-2.walk"}}}`))
+  expect heading_of(tab, "Ada") == "45" and stars_shown(tab) == 0
+}
+
 // The last four leave the whole text unreadable as JSON.
 type Harm =
   | too_many_stars

@@ -274,16 +274,6 @@ test "a hint can be followed by keyboard, and fits a phone" {
   expect plan_of(tab) == "334.hurry-21.walk-323.walk"
 }
 
-test "the controls below a hint stay put as it comes and goes" {
-  tab = open_two_of_us()
-  tab.click("Hint for Ada")
-  place = tab.bounding_box("Turn Bo right")
-  wait(1s)
-  expect hint_words(tab) == amble_north and tab.bounding_box("Turn Bo right") == place
-  tab.click("Turn Bo right")
-  expect has_no_hint(tab) and tab.bounding_box("Turn Bo right") == place
-}
-
 test "a locked walker gets the same hint, but no Show me until they're unlocked" {
   tab = open_two_of_us()
   for button in each(

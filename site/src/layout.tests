@@ -1,6 +1,6 @@
 // Where the street and Release are, in windows of different shapes.
 import test_tabs { BrowserTab, css, wait }
-import ./page_helpers { awards, open_sized, picked, plan_of, run_to_end, swipe }
+import ./page_helpers { awards, open_crossing, open_sized, picked, plan_of, run_to_end, swipe }
 
 with test_tabs
 
@@ -10,6 +10,14 @@ fn is_in_view(tab: BrowserTab, target: Str, width: Int, height: Int) -> Bool {
     and box.y >= 0.0
     and box.x + box.width <= F64(width)
     and box.y + box.height <= F64(height)
+}
+
+test "the page fits a phone, while planning and at the end" {
+  tab = open_crossing(9)
+  tab.resize(360, 740)
+  expect not tab.overflows_horizontally(css("html"))
+  run_to_end(tab)
+  expect not tab.overflows_horizontally(css("html"))
 }
 
 test "a crossing opens with the street and Release in view, on a phone that's held sideways" {

@@ -100,11 +100,6 @@ test "a plan that can't be saved stays on show, and the player is told" {
   expect tab.is_visible("Your changes couldn't be saved on this device.")
 }
 
-test "saved text that makes no sense is treated as a fresh start" {
-  tab = open_on(each("nonsense", `{"attempts":{"After You":{"plan":"1.walk-2.walk"}}}`))
-  expect heading_of(tab, "Ada") == "45" and stars_shown(tab) == 0
-}
-
 test "stars are saved only by a release, and not by a winning plan that's made or linked to" {
   tab = open_tab("/?crossing=1&plan=70.walk")
   for key in ["right", "left", "p"] { tab.press(key) }

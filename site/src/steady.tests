@@ -1,6 +1,6 @@
 // A button that's pressed again and again stays under the pointer.
-import test_tabs { BrowserTab, css, wait }
-import ./page_helpers { aim, ask_hint, has_no_hint, open_sized, plan_of, run_to_end }
+import test_tabs { BrowserTab, css, open_tab, wait }
+import ./page_helpers { aim, ask_hint, has_no_hint, hint_words, open_sized, plan_of, run_to_end }
 
 with test_tabs
 
@@ -23,6 +23,17 @@ fn open_crossing_7(plan: Str, has_touch: Bool) -> BrowserTab {
   tab = open_sized("/?crossing=7&plan={plan}", width, height, has_touch: has_touch)
   tab.click("Dismiss")
   tab
+}
+
+test "the controls below a hint stay put as it comes and goes" {
+  tab = open_tab("/?crossing=6&plan=321.walk-64.hurry")
+  tab.click("Hint for Ada")
+  place = tab.bounding_box("Turn Bo right")
+  wait(1s)
+  expect hint_words(tab) == ["Amble, between 340° and 0°.", "Can get 1 of 2 home"]
+  expect tab.bounding_box("Turn Bo right") == place
+  tab.click("Turn Bo right")
+  expect has_no_hint(tab) and tab.bounding_box("Turn Bo right") == place
 }
 
 test "a turn button stays put when a group's hint goes" {
