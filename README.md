@@ -278,7 +278,7 @@ It's all in site/src. The rules use whole millimeters, so a shared plan plays ou
 | Worked out for the page | `route`, `forecast`, `fate`, `miss`, `pose`, `remarks`, `cast`, `wording`, `plan_text` |
 | The page's state | `game`, `moves`, `drag`, `history`, `best_plan`, `other_tabs`, `replay`, `hint_state`, `saves`, `address`, `keys`, `lock_notice` |
 | The picture | `board`, `scenery`, `signal`, `figure`, `aiming`, `playback`, `bubble`, `gap` |
-| Round the picture | `app`, `panel`, `planner`, `hint_line`, `legend`, `transport`, `outcome`, `log`, `badge`, `help` |
+| Round the picture | `app`, `layout`, `panel`, `planner`, `hint_line`, `legend`, `transport`, `outcome`, `log`, `badge`, `help` |
 
 The page uses Stet's look, icons, dialog, toasts, tooltips, shortcuts and extra/undo. It leaves out
 three parts that might have fitted:

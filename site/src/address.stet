@@ -4,6 +4,7 @@ import router
 import widgets/toasts
 import ./game
 import ./history { Version }
+import ./layout
 import ./moves
 import ./plan_text
 import ./puzzle { Plan }
@@ -13,16 +14,7 @@ import ./saves
 pub fn open(index: Size) {
   moves.open_crossing(index)
   router.replace("?crossing={index + 1}")
-  scroll_to_start()
-}
-
-// Beside the board, the panel may have been scrolled past Release. This waits for a frame, since a
-// reload first puts the page back where it was.
-action scroll_to_start() {
-  restart if running
-
-  _ = await Window.next_frame()
-  if Window.matches_media("(orientation: landscape)") { Window.scroll("html", 0, 0) }
+  layout.scroll_to_start()
 }
 
 pub fn arrive() {

@@ -1,3 +1,6 @@
+/* Every style that depends on the window's shape is here. layout.stet tests the shape too: it scrolls
+   to the top in a landscape window, which has to cover each wide one that has the panel beside the board. */
+
 .page {
   /* The board is as large as it can be while the whole of it stays in the window. */
   --board-size: clamp(24rem, min(100dvh - 6rem, 100vw - 26.5rem), 64rem);
@@ -38,6 +41,8 @@ main {
 /* Beside the panel, the board stays in the window however far that's scrolled. */
 .stage { position: sticky; top: 0.5rem; grid-area: stage; align-self: start }
 .panel { display: flex; flex-direction: column; grid-area: panel; gap: 0.75rem }
+/* The replay's list takes the room that's left, and scrolls within it. log.css applies these. */
+.panel { --list-flex: 1 1 0; --list-min-height: 3.5rem; --list-overflow: auto }
 .brief { grid-area: brief }
 .brief h2 { margin: 0; font-size: 1.6rem; line-height: 1.2 }
 .brief small {
@@ -57,6 +62,7 @@ main {
   nav { order: 1; width: 100%; gap: 0 }
   main { grid-template: "brief" "stage" "panel" / minmax(0, 1fr); gap: 0.75rem }
   .stage { position: static; justify-self: center; width: min(100%, 100svh - 1rem) }
+  .panel { --list-flex: 0 1 auto; --list-min-height: auto; --list-overflow: visible }
   .brief h2 { font-size: 1.25rem }
   .brief small { display: none }
   .brief p { margin-top: 0.125rem; font-size: 0.875rem }

@@ -1,9 +1,9 @@
 // The picture of the crossing.
-import browser
 import ./aiming
 import ./drag
 import ./game
 import ./geometry { Point }
+import ./planner
 import ./playback
 import ./replay
 import ./scenery { half_view }
@@ -24,11 +24,7 @@ fn place_of(event: PointerEvent) -> Point {
 action press(pointer: Int, place: Point) {
   overlap if running
 
-  if document.query_selector(".heading input:focus") is some(field) {
-    field.blur()
-    await next_draw()
-  }
-
+  if planner.leave_heading_field() { await next_draw() }
   drag.start(pointer, place)
 }
 

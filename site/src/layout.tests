@@ -116,3 +116,11 @@ test "in a wide window, however a crossing is opened, the street and Release are
 
   expect is_in_view(tab, css("#board"), width, height) and is_in_view(tab, "Release", width, height)
 }
+
+test "the replay's list scrolls by itself in a large window, and with the page in a small one" {
+  (width, height, is_large) = each((864, 480, true), (863, 480, false), (864, 479, false))
+  tab = open_sized("/?crossing=9", width, height)
+  run_to_end(tab)
+  (list, last) = (tab.bounding_box(css(".log ol")), tab.bounding_box(css(".log li:last-child")))
+  expect (last.y > list.y + list.height) == is_large
+}

@@ -4,6 +4,8 @@ h3 { margin: 0; font-size: 1.05rem }
 label { color: var(--muted-foreground); font-size: 0.8125rem; font-weight: 400 }
 
 ol { margin: 0; padding: 0; list-style: none }
+/* Whether the list scrolls by itself depends on the window's shape, so app.css sets these. */
+ol { flex: var(--list-flex); max-height: max-content; min-height: var(--list-min-height); overflow-y: var(--list-overflow) }
 li { margin: 0 0 1px }
 
 button {
@@ -21,8 +23,3 @@ button:hover { background: var(--border) }
 .current { background: color-mix(in oklab, var(--gold) 24%, transparent) }
 .to-come { color: var(--muted-foreground) }
 .when { flex: none; width: 2.4rem; font-variant-numeric: tabular-nums; text-align: end }
-
-/* In a large window, the list takes the room that's left and scrolls within it. */
-@media (width >= 54rem) and (height >= 30rem) {
-  ol { flex: 1 1 0; max-height: max-content; min-height: 3.5rem; overflow-y: auto }
-}

@@ -1,4 +1,5 @@
 // The panel in which the player sets each walker's heading and pace.
+import browser
 import icons { Icon }
 import ./best_plan
 import ./history
@@ -88,6 +89,15 @@ fn in_words(forecast: Forecast) -> Text {
   }
 }
 
+// Takes the focus from a HeadingField, which enters what's been typed there, as a press on the
+// street has to. This returns false if none of them has the focus.
+pub fn leave_heading_field() -> Bool {
+  field = document.query_selector(".heading input:focus") else return false
+  field.blur()
+  true
+}
+
+// leave_heading_field finds the input by the class "heading", and relies on its on.change.
 view HeadingField(who: Size, name: Str, heading: Int, is_locked: Bool) {
   <div class="heading">
     <button
